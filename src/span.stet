@@ -1,0 +1,10 @@
+// A stretch of the story, counted in whole letters, so that it can't part a letter from its accent.
+// One that's empty is a point between two letters.
+pub data Span { start: Size, end: Size } where start <= end
+
+pub fn Span.is_point(self) -> Bool { @start == @end }
+
+// Returns the smallest span that holds both.
+pub fn Span.hull(self, other: Span) -> Span {
+  Span { start: min(@start, other.start), end: max(@end, other.end) }
+}

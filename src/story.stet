@@ -1,0 +1,133 @@
+// The author's text, as a row of letters. A letter is what a person sees as one character, such as
+// an "e" with its accent, a flag or a CR LF.
+import unicode
+import ./span { Span }
+
+const byte_order_mark = "\u{feff}"
+
+pub type Story {
+  pub readonly text: Text,
+  // The same letters, each in its standard spelling, for searching and comparing.
+  pub readonly standard: Text,
+  // Where each letter starts, and then where the story ends.
+  edges: List<Edge>,
+} where edges.size > 0
+
+// A place between two letters.
+data Edge {
+  byte: Size,
+  standard_byte: Size,
+  character: Size,  // This is in code points, and leaves out a byte-order mark.
+  line: Size,
+  column: Size,
+}
+
+// Keyboards spell "é" with one code point or two, and end a line with LF or CR LF. This gives one
+// spelling to texts that read the same.
+pub fn standard_spelling(text: Str) -> Text { unicode.nfc(text.replace("\r\n", "\n")) }
+
+pub fn Story.new(text: Str) -> Story {
+  var edge = Edge { byte: 0, standard_byte: 0, character: 0, line: 1, column: 1 }
+  var edges: List<Edge> = [edge], standard = ""
+  for letter in unicode.graphemes(text) {
+    is_visible = edge.byte > 0 or letter != byte_order_mark
+    standard.add(standard_spelling(letter))
+    edge.byte += letter.size
+    edge.standard_byte = standard.size
+    if letter is "\n" | "\r\n" | "\r" {
+      edge.line += 1
+      edge.column = 1
+    } else if is_visible {
+      edge.column += 1
+    }
+
+    if is_visible { edge.character += letter.char_count() }
+    edges.push(edge)
+  }
+
+  Story { text, standard, edges }
+}
+
+pub fn Story.letter_count(self) -> Size { @edges.size - 1 }
+
+pub fn Story.character_count(self) -> Size { @edges[@letter_count()].character }
+
+// Returns these letters exactly as the author wrote them.
+pub fn Story.passage(self, span: Span) -> Str {
+  @text[@edges[span.start].byte..@edges[span.end].byte]
+}
+
+// Returns the line and the column of a letter, as in "3:14".
+pub fn Story.position(self, letter: Size) -> Text {
+  "{@edges[letter].line}:{@edges[letter].column}"
+}
+
+// What a reader selected: the whole letters, and the parts of the first and last that they left
+// out.
+pub data Selection { span: Span, before: Text = "", after: Text = "" }
+
+pub fn Selection.splits_a_letter(self) -> Bool { not @before.is_empty() or not @after.is_empty() }
+
+// Selects from one code point up to another.
+pub fn Story.select(self, start: Size, end: Size) -> Selection {
+  require start <= end <= @character_count()
+
+  @select_bytes(@byte_of(start), @byte_of(end))
+}
+
+fn Story.byte_of(self, character: Size) -> Size {
+  edge = @edges[@edges.partition_point(each => each.character <= character) - 1]
+  var byte = edge.byte
+  for _ in edge.character..character {
+    (_, size) = @text.bytes.decode_char(byte) else panic("the story has that many characters")
+    byte += size
+  }
+
+  byte
+}
+
+fn Story.select_bytes(self, start: Size, end: Size) -> Selection {
+  span = Span {
+    start: @edges.partition_point(edge => edge.byte <= start) - 1,
+    end: @edges.partition_point(edge => edge.byte < end),
+  }
+
+  Selection {
+    span,
+    before: @text[@edges[span.start].byte..start],
+    after: @text[end..@edges[span.end].byte],
+  }
+}
+
+// Returns each place where the quote appears as whole letters, however they're spelled. If there's
+// none, returns the places where it appears with part of a letter.
+pub fn Story.find(self, quote: Str) -> List<Selection> {
+  require not quote.is_empty()
+
+  wanted = standard_spelling(quote)
+  var found = List<Selection>()
+  for at in occurrences(@standard, wanted) {
+    start = @letter_at_standard_byte(at) else continue
+    end = @letter_at_standard_byte(at + wanted.size) else continue
+    found.push(Selection { span: Span { start, end } })
+  }
+
+  if not found.is_empty() { return found }
+  occurrences(@text, quote).map(at => @select_bytes(at, at + quote.size))
+}
+
+fn Story.letter_at_standard_byte(self, byte: Int) -> Size? {
+  letter = @edges.partition_point(edge => edge.standard_byte < byte)
+  if @edges[letter].standard_byte == byte { letter } else { none }
+}
+
+// Returns the offset of each occurrence, including those that overlap another.
+fn occurrences(text: [u8], wanted: [u8]) -> List<Size> {
+  var offsets = List<Size>(), from = 0
+  while text[from..].find_bytes(wanted) is some(distance) {
+    offsets.push(from + distance)
+    from += distance + 1
+  }
+
+  offsets
+}

@@ -1,0 +1,51 @@
+fn whole(start: Size, end: Size) -> Selection { Selection { span: Span { start, end } } }
+
+test "an accent, a flag and a CR LF are each part of one letter" {
+  story = Story("e\u{301}🇦🇷\r\nñ")
+  expect story.letter_count() == 4 and story.character_count() == 7
+  expect story.passage(Span { start: 0, end: 2 }) == "e\u{301}🇦🇷"
+  expect story.position(1) == "1:2" and story.position(3) == "2:1"
+}
+
+test "a selection that splits a letter takes in all of it" {
+  story = Story("cafe\u{301}s")
+  accented = Span { start: 3, end: 4 }
+  expect story.select(0, 5) == whole(0, 4)
+  expect story.select(3, 4) == Selection { span: accented, after: "\u{301}" }
+  expect story.select(4, 5) == Selection { span: accented, before: "e" }
+  expect story.select(4, 4) == Selection { span: accented, before: "e", after: "\u{301}" }
+  expect story.select(6, 6) == whole(5, 5)
+}
+
+test "offsets and columns don't count a byte-order mark" {
+  story = Story("\u{feff}ab")
+  expect story.passage(story.select(0, 1).span) == "a"
+  expect story.select(0, 0) == whole(1, 1)
+  expect story.position(1) == "1:1"
+}
+
+test "a quote is found however its accents and line ends are spelled" {
+  story = Story("un {each("café", "cafe\u{301}")}{each("\n", "\r\n")}solo")
+  expect story.find("{each("café", "cafe\u{301}")}{each("\n", "\r\n")}s") == [whole(3, 9)]
+}
+
+test "a quote only matches part of a letter if it matches nowhere else" {
+  expect Story("esta\u{301} esta").find("esta") == [whole(5, 9)]
+  expect Story("esta\u{301}").find("esta") == [Selection { ..whole(0, 4), after: "\u{301}" }]
+  expect Story("está").find("esta").is_empty()
+}
+
+expect Story("jajaja").find("jaja") == [whole(0, 4), whole(2, 6)]
+expect Story("").find("a").is_empty()
+
+test "a selection is the characters asked for, inside whole letters" (text: Text, a: u8, b: u8) {
+  characters = text.trim_prefix("\u{feff}").char_list()
+  start = Int(a) % (characters.size + 1)
+  end = start + Int(b) % (characters.size + 1 - start)
+  var wanted = ""
+  for character in characters[start..end] { wanted.push_char(character) }
+
+  story = Story(text)
+  selection = story.select(start, end)
+  expect story.passage(selection.span) == "{selection.before}{wanted}{selection.after}"
+}
