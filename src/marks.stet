@@ -1,0 +1,154 @@
+// Reads a file of readers' marks, and anchors each one in the story.
+import json { Json }
+import unicode
+import ./span { Span }
+import ./story { Selection, Story, standard_spelling }
+
+pub type Writer = Text where not unicode.trim(it).is_empty(), "can't be blank"
+type Quote = Text where not it.is_empty(), "can't be empty"
+type Occurrence = Int where it >= 1
+
+pub data Reply is Json { writer: Writer, text: Text, replies: List<Reply> = [] }
+
+data MarksFile is Json { writer: Writer?, marks: List<WrittenMark> }
+
+data WrittenMark is Json {
+  writer: Writer?,
+  quote: Quote?,
+  occurrence: Occurrence?,
+  start: Size?,
+  end: Size?,
+  replace: Text?,
+  comment: Text = "",
+  replies: List<Reply> = [],
+}
+
+pub type Kind =
+  | comment
+  | general_comment                // This is about the whole story, and is anchored at its end.
+  | suggestion(replacement: Text)  // The replacement is for all of the mark's span.
+
+pub data Mark {
+  source: Text,  // This is for people, as in "ana.json, mark 2".
+  writer: Writer,
+  kind: Kind,
+  span: Span,
+  split_a_letter: Bool = false,  // If so, the span is wider than what the reader selected.
+  comment: Text = "",
+  replies: List<Reply> = [],
+}
+
+// One line for each thing that's wrong with a file.
+pub data Problems { lines: List<Text> }
+
+type Problem { message: Text }
+
+fn problem(message: Str) -> Problem { Problem { message } }
+
+// Returns all of the file's marks, or fails. It never leaves one out.
+pub fn read(story: Story, file_name: Str, contents: [u8]) -> List<Mark> {
+  file = json.decode_strict<MarksFile>(contents) catch e {
+    fail Problems { lines: ["{file_name}: {e}"] }
+  }
+
+  var marks = List<Mark>(), lines = List<Text>()
+  for index, written in file.marks {
+    source = "{file_name}, mark {index + 1}"
+    mark = anchor(story, written, file.writer, source) catch e {
+      lines.push("{source}: {e.message}")
+      continue
+    }
+
+    marks.push(mark)
+  }
+
+  if not lines.is_empty() { fail Problems { lines } }
+  marks
+}
+
+fn anchor(story: Story, written: WrittenMark, file_writer: Writer?, source: Str) -> Mark {
+  writer = written.writer else file_writer else fail problem(`it has no "writer"`)
+  end = story.letter_count()
+  general = Mark {
+    source,
+    writer,
+    kind: :general_comment,
+    span: Span { start: end, end },
+    comment: written.comment,
+    replies: written.replies,
+  }
+
+  selection = select(story, written) else {
+    if written.replace is not none {
+      fail problem(`"replace" needs a "quote", or "start" and "end"`)
+    }
+
+    if written.comment.is_empty() { fail problem(`it has no passage and no "comment"`) }
+    return general
+  }
+
+  comment = Mark {
+    ..general,
+    kind: :comment,
+    span: selection.span,
+    split_a_letter: selection.splits_a_letter(),
+  }
+
+  typed = written.replace else return comment
+  suggest(story, comment, "{selection.before}{typed}{selection.after}")
+}
+
+// A replacement that begins with a loose accent changes the letter before it, so it takes that in.
+fn suggest(story: Story, mark: Mark, replacement: Str) -> Mark {
+  if mark.span.start > 0 {
+    previous = story.passage(Span { start: mark.span.start - 1, end: mark.span.start })
+    joined = "{previous}{replacement}"
+    if unicode.first_graphemes(joined, 1) != previous {
+      span = Span { start: mark.span.start - 1, end: mark.span.end }
+      return Mark { ..mark, kind: :suggestion(joined), span, split_a_letter: true }
+    }
+  }
+
+  Mark { ..mark, kind: :suggestion(replacement) }
+}
+
+// Returns none if the mark names no passage.
+fn select(story: Story, written: WrittenMark) -> Selection? {
+  if written.occurrence is not none and (written.quote is none or written.start is not none) {
+    fail problem(`"occurrence" goes with a "quote" that has no "start"`)
+  }
+
+  match (written.start, written.end) {
+    (some(start), some(end)) => select_by_offsets(story, start, end, written.quote)
+    (none, none) => select_by_quote(story, try written.quote, written.occurrence)
+    else => fail problem(`"start" and "end" go together`)
+  }
+}
+
+fn select_by_offsets(story: Story, start: Size, end: Size, quote: Quote?) -> Selection {
+  if start > end { fail problem(`"start" is after "end"`) }
+  if end > story.character_count() {
+    fail problem("\"end\" is {end}, but the story ends at {story.character_count()}")
+  }
+
+  selection = story.select(start, end)
+  letters = story.passage(selection.span)
+  selected = letters[selection.before.size..letters.size - selection.after.size]
+  if quote is some(expected) and standard_spelling(expected) != standard_spelling(selected) {
+    fail problem("from {start} to {end} the story has «{selected}», and not «{expected}»")
+  }
+
+  selection
+}
+
+fn select_by_quote(story: Story, quote: Quote, occurrence: Occurrence?) -> Selection {
+  found = story.find(quote)
+  if found.is_empty() { fail problem("«{quote}» isn't in the story") }
+  appears = "«{quote}» appears {found.size.with_noun("time", "times")}"
+  if occurrence is some(number) {
+    return found.get(number - 1) else fail problem("{appears}, so it has no occurrence {number}")
+  }
+
+  if found.size > 1 { fail problem("{appears}, so say which with \"occurrence\"") }
+  found[0]
+}
