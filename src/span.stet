@@ -8,3 +8,9 @@ pub fn Span.is_point(self) -> Bool { @start == @end }
 pub fn Span.hull(self, other: Span) -> Span {
   Span { start: min(@start, other.start), end: max(@end, other.end) }
 }
+
+// Returns true if two suggestions on these spans couldn't both stand: they share a letter, one is
+// an insertion inside the other, or both are insertions at the same point.
+pub fn Span.clashes_with(self, other: Span) -> Bool {
+  self == other or (@start < other.end and other.start < @end)
+}

@@ -57,6 +57,9 @@ pub fn Story.passage(self, span: Span) -> Str {
   @text[@edges[span.start].byte..@edges[span.end].byte]
 }
 
+// Returns where a letter starts in `standard`.
+pub fn Story.standard_offset(self, letter: Size) -> Size { @edges[letter].standard_byte }
+
 // Returns the line and the column of a letter, as in "3:14".
 pub fn Story.position(self, letter: Size) -> Text {
   "{@edges[letter].line}:{@edges[letter].column}"

@@ -1,0 +1,13 @@
+// Shorthand for the tests of several modules.
+import ./marks { Mark }
+import ./span { Span }
+
+pub fn span(start: Size, end: Size) -> Span { Span { start, end } }
+
+pub fn comment(writer: Str, start: Size, end: Size, text: Str = "") -> Mark {
+  Mark { source: "{writer}.json", writer, kind: :comment, span: span(start, end), comment: text }
+}
+
+pub fn suggestion(writer: Str, start: Size, end: Size, replacement: Str) -> Mark {
+  Mark { ..comment(writer, start, end), kind: :suggestion(replacement) }
+}

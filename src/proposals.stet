@@ -1,0 +1,91 @@
+// Joins identical suggestions.
+import ./marks { Mark }
+import ./span { Span }
+import ./story { Story, standard_spelling }
+
+// One way to rewrite a passage, and the indexes of the marks that suggest it.
+pub data Proposal { span: Span, replacement: Text, marks: List<Size> }
+
+// What a rewrite does to the story in its standard spelling, with all that stays the same trimmed
+// away. Two rewrites leave the story reading the same exactly when their effects are equal.
+data Effect { at: Size, removed: Size, inserted: List<u8> }
+
+pub fn changes_nothing(story: Story, span: Span, replacement: Str) -> Bool {
+  standard_spelling(story.passage(span)) == standard_spelling(replacement)
+}
+
+// Returns the proposals in the order of their spans. Each suggestion that changes something is in
+// exactly one.
+pub fn collect(story: Story, marks: [Mark]) -> List<Proposal> {
+  var separate = List<Proposal>()
+  for index, mark in marks {
+    :suggestion(replacement) = mark.kind else continue
+    if changes_nothing(story, mark.span, replacement) { continue }
+    separate.push(Proposal { span: mark.span, replacement, marks: [index] })
+  }
+
+  separate.sort_by(proposal => (proposal.span.start, proposal.span.end))
+  var joined = List<Proposal>(), latest = Map<Effect, Size>()
+  for proposal in take separate {
+    effect = effect_of(story, proposal)
+    if latest.get(effect) is some(at) and is_same_place(joined[at].span, proposal.span) {
+      joined[at].absorb(story, proposal)
+    } else {
+      latest[effect] = joined.size
+      joined.push(proposal)
+    }
+  }
+
+  joined.sort_by(proposal => (proposal.span.start, proposal.span.end))
+  joined
+}
+
+// Having the same effect isn't enough, since deleting the first "no " of "no no no" and deleting
+// the second are two suggestions. But a comma inserted after "casa" is the same as "casa" →
+// "casa,".
+fn is_same_place(a: Span, b: Span) -> Bool {
+  touch = a.start <= b.end and b.start <= a.end
+  a.clashes_with(b) or (touch and (a.is_point() or b.is_point()))
+}
+
+fn Proposal.absorb(edit self, story: Story, later: Proposal) {
+  require @span.start <= later.span.start
+
+  widened = @span.hull(later.span)
+  @replacement.add(story.passage(Span { start: @span.end, end: widened.end }))
+  @span = widened
+  @marks.extend(later.marks)
+}
+
+fn effect_of(story: Story, proposal: Proposal) -> Effect {
+  start = story.standard_offset(proposal.span.start)
+  end = story.standard_offset(proposal.span.end)
+  before = story.standard.bytes[start..]
+  replacement = standard_spelling(proposal.replacement)
+  after = Spliced { head: replacement.bytes, tail: story.standard.bytes[end..] }
+
+  shorter = min(before.size, after.size())
+  var prefix = 0
+  while prefix < shorter and before[prefix] == after.byte(prefix) { prefix += 1 }
+
+  var suffix = min(after.tail.size, shorter - prefix)
+  while prefix + suffix < shorter
+      and before[before.size - 1 - suffix] == after.byte(after.size() - 1 - suffix) {
+    suffix += 1
+  }
+
+  Effect {
+    at: start + prefix,
+    removed: before.size - prefix - suffix,
+    inserted: List.filled_by(after.size() - prefix - suffix, i => after.byte(prefix + i)),
+  }
+}
+
+// Two runs of bytes that are read as one, which saves copying the rest of the story for each mark.
+data Spliced { head: [u8], tail: [u8] }
+
+fn Spliced.size(self) -> Int { @head.size + @tail.size }
+
+fn Spliced.byte(self, at: Int) -> u8 {
+  if at < @head.size { @head[at] } else { @tail[at - @head.size] }
+}
