@@ -14,3 +14,9 @@ pub fn Span.hull(self, other: Span) -> Span {
 pub fn Span.clashes_with(self, other: Span) -> Bool {
   self == other or (@start < other.end and other.start < @end)
 }
+
+// Returns true if a mark on this span belongs on that piece of the story. A point only holds the
+// marks that are on that very point.
+pub fn Span.covers(self, piece: Span) -> Bool {
+  if piece.is_point() { self == piece } else { @start <= piece.start and piece.end <= @end }
+}
