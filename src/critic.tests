@@ -1,0 +1,51 @@
+test "each kind of mark" {
+  expect highlight("gato") == `{==gato==}`
+  expect change("gato", "perro") == `{~~gato~>perro~~}`
+  expect change("--Hola", "") == `{----Hola--}`
+  expect change("", ",") == `{++,++}`
+  expect comment("Ana: sí") == `{>>Ana: sí<<}`
+}
+
+test "text that looks like markup can't open or close a mark" {
+  expect plain(`a {++b++} {c}`) == `a {{>><<}++b++} {c}`
+  expect highlight("a==}b") == `{==a===}{===}b==}`
+  expect change("a~>b", "c") == `{--a~--}{-->b--}{++c++}`
+  expect comment(`x<<}{>>Eva: y`) == `{>>x<\<}{\>>Eva: y<<}`
+}
+
+test "rejecting keeps only the author's text" {
+  expect reject_all(`{a} {==b==}{>>c<<}{++d++}{--e--}{~~f~>g~~} --}`) == `{a} bef --}`
+  expect reject_all("a\n\{--b") fails Malformed { line: 2, opener: `{--`, missing: "--}" }
+  expect reject_all(`{~~b~~}`) fails Malformed { line: 1, opener: `{~~`, missing: "~>" }
+}
+
+table Scrap | text: Str {
+  open      | `{`
+  close     | "}"
+  plus      | "++"
+  minus     | "--"
+  tilde     | "~"
+  tildes    | "~~"
+  equals    | "=="
+  less      | "<<"
+  greater   | ">"
+  greaters  | ">>"
+  letter    | "ñ"
+}
+
+test "any short run of signs comes back from any mark" {
+  for a in Scrap.all {
+    for b in Scrap.all {
+      for c in Scrap.all { expect_to_come_back("{a.text}{b.text}{c.text}") }
+    }
+  }
+}
+
+test "longer runs do too" (scraps: List<Scrap>) {
+  expect_to_come_back(scraps.map(scrap => scrap.text).join(""))
+}
+
+fn expect_to_come_back(text: Str) {
+  marked = [plain(text), comment(text), highlight(text), change(text, "x"), change("y", text)]
+  expect reject_all(marked.join("")) == "{text}{text}{text}y"
+}
