@@ -22,6 +22,9 @@ pub data Entry {
 // A piece's anchors are indexes of entries. Each span in `changes` is one whole piece.
 pub data Merged { entries: List<Entry>, pieces: List<Piece>, changes: Map<Span, Text> }
 
+// Returns the name by which the manuscript and the report know an entry, as in "#3 Ana".
+pub fn Merged.label(self, index: Size) -> Text { "#{index + 1} {@entries[index].mark.writer}" }
+
 pub fn merge(story: Story, unsorted: [Mark]) -> Merged {
   marks = unsorted.sorted_by(mark => (mark.span.start, mark.span.end, mark.writer[..]))
   var entries = marks.map(mark => Entry { mark, fate: fate_unless_proposed(mark), span: mark.span })
