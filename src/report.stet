@@ -1,0 +1,105 @@
+// Says what had to be done to the readers' marks to fit them into one copy.
+import printf
+import ./critic
+import ./merge { Entry, Merged }
+import ./span { Span }
+import ./story { Story }
+
+// A longer passage is quoted by its two ends.
+const excerpt_letters = 60
+
+table Action {
+  widened
+  divided
+  demoted
+  joined
+}
+
+data Finding { action: Action, detail: Text }
+
+pub fn write(story: Story, merged: Merged) -> Text {
+  var parts = List.filled(merged.entries.size, List<Span>())
+  for piece in merged.pieces {
+    for index in piece.anchors { parts[index].push(piece.span) }
+  }
+
+  var body = "", counts = Map.of(Action.all, action => (action, 0))
+  for index, entry in merged.entries {
+    findings = findings_on(story, merged, entry, parts[index])
+    if findings.is_empty() { continue }
+    heading = "{merged.label(index)} ({entry.mark.source}) {excerpt(story, entry.mark.span)}"
+    body.add("\n{one_line(heading)}\n")
+    for finding in findings {
+      body.add("  {finding.action.name} {one_line(finding.detail)}\n")
+    }
+
+    for action in Action.all {
+      if findings.any(finding => finding.action == action) { counts.increment(action) }
+    }
+  }
+
+  totals = counts.map((action, count) => "{count} {action.name}").join(", ")
+  "{merged.entries.size.with_noun("mark", "marks")}: {totals}\n{body}"
+}
+
+fn findings_on(story: Story, merged: Merged, entry: Entry, parts: [Span]) -> List<Finding> {
+  var findings = List<Finding>()
+  if entry.mark.split_a_letter {
+    findings.push(Finding { action: :widened, detail: "to keep a letter whole" })
+  }
+
+  if entry.span != entry.mark.span {
+    reason = if entry.fate is :change {
+      "match an identical suggestion"
+    } else {
+      "take in a whole change"
+    }
+
+    findings.push(Finding { action: :widened, detail: "to {reason}: {excerpt(story, entry.span)}" })
+  }
+
+  if parts.size > 1 {
+    listed = parts.map(part => excerpt(story, part)).join(", ")
+    findings.push(Finding { action: :divided, detail: "into {parts.size} parts: {listed}" })
+  }
+
+  if parts.any(part => holds_sign(story, merged, part)) {
+    findings.push(Finding { action: :divided, detail: "where its text looks like CriticMarkup" })
+  }
+
+  if demotion(entry) is some(reason) {
+    findings.push(Finding { action: :demoted, detail: "to a comment, as {reason}" })
+  }
+
+  if entry.same_as is some(first) {
+    findings.push(Finding { action: :joined, detail: "with {merged.label(first)}" })
+  }
+
+  findings
+}
+
+fn holds_sign(story: Story, merged: Merged, part: Span) -> Bool {
+  critic.has_sign(story.passage(part))
+    or (merged.changes.get(part) is some(replacement) and critic.has_sign(replacement))
+}
+
+fn demotion(entry: Entry) -> Text? {
+  match entry.fate {
+    :comment | :change => none
+    :conflict(number) => "it's one of the alternatives in conflict {number}"
+    :changes_nothing => "it changes nothing"
+  }
+}
+
+fn excerpt(story: Story, span: Span) -> Text {
+  position = story.position(span.start)
+  if span.end - span.start <= excerpt_letters { return "«{story.passage(span)}» at {position}" }
+  head = story.passage(Span { start: span.start, end: span.start + excerpt_letters / 2 })
+  tail = story.passage(Span { start: span.end - excerpt_letters / 2, end: span.end })
+  "«{head}[…]{tail}» at {position}"
+}
+
+// Readers' text mustn't add lines to the report, or control the terminal that shows it.
+fn one_line(text: Str) -> Text {
+  printf.replace_control_chars(text.replace("\r\n", "¶").replace("\n", "¶").replace("\t", " "))
+}

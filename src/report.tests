@@ -1,0 +1,61 @@
+import ./helpers { comment, suggestion }
+import ./marks { Mark }
+
+fn reported(text: Str, marks: [Mark]) -> Text {
+  story = Story(text)
+  write(story, merge.merge(story, marks))
+}
+
+test "marks that fit as they are only get counted" {
+  expect reported("el gato", [comment("Ana", 0, 2), suggestion("Eva", 3, 7, "perro")])
+    == "2 marks: 0 widened, 0 divided, 0 demoted, 0 joined\n"
+}
+
+test "each thing that's done to an anchor is listed" {
+  marks = [
+    Mark { ..comment("Ana", 0, 5), split_a_letter: true },
+    suggestion("Eva", 3, 7, "perro"),
+    suggestion("Luis", 3, 4, "p"),
+    suggestion("Ana", 8, 13, "negra"),
+    suggestion("Eva", 12, 13, "a"),
+    comment("Luis", 9, 10),
+    suggestion("Luis", 13, 13, ""),
+  ]
+  expect reported("el gato\nnegro", marks) == """
+    7 marks: 3 widened, 2 divided, 3 demoted, 1 joined
+
+    #1 Ana (Ana.json) «el ga» at 1:1
+      widened to keep a letter whole
+      divided into 3 parts: «el » at 1:1, «g» at 1:4, «a» at 1:5
+
+    #2 Luis (Luis.json) «g» at 1:4
+      demoted to a comment, as it's one of the alternatives in conflict 1
+
+    #3 Eva (Eva.json) «gato» at 1:4
+      divided into 3 parts: «g» at 1:4, «a» at 1:5, «to» at 1:6
+      demoted to a comment, as it's one of the alternatives in conflict 1
+
+    #5 Luis (Luis.json) «e» at 2:2
+      widened to take in a whole change: «negro» at 2:1
+
+    #6 Eva (Eva.json) «o» at 2:5
+      widened to match an identical suggestion: «negro» at 2:1
+      joined with #4 Ana
+
+    #7 Luis (Luis.json) «» at 2:6
+      demoted to a comment, as it changes nothing
+
+    """
+}
+
+test "a mark that's written in parts because of a sign is listed" {
+  mark = each(comment("Ana", 0, 4), suggestion("Ana", 0, 1, "++}"))
+  expect reported("a~>b", [mark]).contains("divided where its text looks like CriticMarkup")
+}
+
+test "a long passage is shortened, and stays on one line" {
+  half = "x".repeat(28)
+  mark = Mark { ..comment("A\u{1b}na", 0, 104), split_a_letter: true, source: "f" }
+  expect reported("a\n{"x".repeat(100)}\r\nb", [mark]).lines()[2]
+    == "#1 A\u{fffd}na (f) «a¶{half}[…]{half}¶b» at 1:1"
+}
