@@ -2,6 +2,7 @@
 import cli
 import io
 import system
+import ./critic
 import ./manuscript
 import ./marks { Mark }
 import ./merge
@@ -11,6 +12,7 @@ import ./story { Story }
 // Merges readers' overlapping comments and suggestions into one CriticMarkup copy of a story.
 type Command =
   | merge(story: cli.File, marks: MarkFiles, Outputs)  // write the annotated copy and its report
+  | reject(manuscript: cli.File)  // print a copy's text with every suggestion rejected
 
 type MarkFiles = List<cli.File> where it.size > 0
 
@@ -83,6 +85,19 @@ fn run_merge(story_file: cli.File, mark_files: [cli.File], outputs: Outputs) {
   if outputs.report is none { io.print_error(summary.trim_suffix("\n")) }
 }
 
+fn run_reject(file: cli.File) {
+  annotated = read_text(file)
+  text = critic.reject_all(annotated) catch e { fail Failure.bad_input(["{file.text()}, {e}"]) }
+  save_or_print(none, text)
+}
+
+fn run(command: Command) {
+  match command {
+    :merge(story_file, mark_files, outputs) => run_merge(story_file, mark_files, outputs)
+    :reject(file) => run_reject(file)
+  }
+}
+
 fn complain(exit_code: u8, lines: [Text]) -> u8 {
   for line in lines { Log.line("onecopy: {system.unquoted_line(line)}") }
   exit_code
@@ -90,9 +105,7 @@ fn complain(exit_code: u8, lines: [Text]) -> u8 {
 
 fn main() -> u8 {
   command = cli.read<Command>("onecopy") catch e { return cli.report(e) }
-  match command {
-    :merge(story_file, mark_files, outputs) => run_merge(story_file, mark_files, outputs)
-  } catch failure {
+  run(command) catch failure {
     return match failure {
       :bad_input(lines) => complain(1, lines)
       :unusable_file(message) => complain(2, [message])

@@ -93,3 +93,12 @@ test "whatever fails, the saved copy is the old one or the new one" with scenari
     check_all_or_nothing("merge story ana luis -o copy")
   })
 }
+
+test "reject gives back the story" with scenarios {
+  with_tool(() => {
+    write_file("copy", annotated)
+    expect run_command("reject copy") == CommandResult { stdout: story_text }
+    write_file("copy", `El {==café`)
+    expect run_command("reject copy") == refusal(1, `copy, line 1: {== has no ==}`)
+  })
+}
