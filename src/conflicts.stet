@@ -1,20 +1,37 @@
 // Finds the proposals that compete for the same text.
 import ./span { Span }
 
-// Takes spans in order, and returns the number of each one's conflict, or none if it clashes with
-// no other. Spans that clash, directly or through others, get the same number, counting from 1.
-pub fn find(spans: [Span]) -> List<Int?> {
-  require spans.map(span => (span.start, span.end)).is_sorted()
+// The places that a proposal needs to itself. Place 2n is the gap before letter n, and place 2n + 1
+// is that letter. Unlike a span, this can hold both a word and an insertion at its edge.
+pub data Footprint { first: Int, last: Int } where 0 <= first <= last
+
+// An insertion needs its gap. Any other rewrite needs its letters, and the gaps between them.
+pub fn Footprint.of(span: Span) -> Footprint {
+  if span.is_point() {
+    return Footprint { first: 2 * span.start, last: 2 * span.start }
+  }
+
+  Footprint { first: 2 * span.start + 1, last: 2 * span.end - 1 }
+}
+
+pub fn Footprint.hull(self, other: Footprint) -> Footprint {
+  Footprint { first: min(@first, other.first), last: max(@last, other.last) }
+}
+
+// Takes footprints in order, and returns the number of each one's conflict, or none if it overlaps
+// no other. Those that overlap, directly or through others, get the same number, counting from 1.
+pub fn find(footprints: [Footprint]) -> List<Int?> {
+  require every i in 1..footprints.size { footprints[i - 1].first <= footprints[i].first }
 
   var numbers = List<Int?>(), count = 0
-  var reach = 0  // This is the furthest end so far.
-  for index, span in spans {
-    // Since they're in order, a span that clashes with any later one clashes with the next.
-    clashes_earlier = index > 0 and (span.start < reach or span == spans[index - 1])
-    clashes_later = index + 1 < spans.size and span.clashes_with(spans[index + 1])
-    if clashes_later and not clashes_earlier { count += 1 }
-    numbers.push(if clashes_earlier or clashes_later { count } else { none })
-    reach = max(reach, span.end)
+  var reach = -1  // This is the furthest place so far.
+  for index, footprint in footprints {
+    // Since they're in order, one that overlaps any later one overlaps the next.
+    overlaps_earlier = footprint.first <= reach
+    overlaps_later = index + 1 < footprints.size and footprints[index + 1].first <= footprint.last
+    if overlaps_later and not overlaps_earlier { count += 1 }
+    numbers.push(if overlaps_earlier or overlaps_later { count } else { none })
+    reach = max(reach, footprint.last)
   }
 
   numbers

@@ -57,15 +57,16 @@ fn comments_on(story: Story, merged: Merged, piece: Piece) -> List<Text> {
 
 // A comment with no highlight of its own says so, or it would seem to be on the one before it.
 fn description(story: Story, entry: Entry) -> Text {
+  place = if entry.span.is_point() { ", at this point" } else { "" }
   match entry.mark.kind {
     :general_comment => ", on the whole story"
-    :comment => if entry.span.is_point() { ", at this point" } else { "" }
+    :comment => place
     :suggestion(replacement) => {
       quoted = alternative(story.passage(entry.mark.span), replacement)
       match entry.fate {
         :change => " suggests this"
         :conflict(number) => " suggests {quoted} (conflict {number})"
-        :changes_nothing => " suggests {quoted} (no change)"
+        :changes_nothing => " suggests no change{place}"
         :comment => panic("a suggestion's fate says why it's a comment")
       }
     }

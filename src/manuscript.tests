@@ -51,3 +51,8 @@ test "a comment with no passage says what it's on" {
   expect written([general, comment("Ana", 2, 2, "Pausa")])
     == `el{>>#1 Ana, at this point: Pausa<<} gato negro{>>#2 Eva, on the whole story: Corto<<}`
 }
+
+test "a suggestion that changes nothing says so" {
+  expect written([suggestion("Ana", 0, 2, "el"), suggestion("Eva", 2, 2, "")])
+    == `{==el==}{>>#1 Ana suggests no change<<}{>>#2 Eva suggests no change, at this point<<} gato negro`
+}

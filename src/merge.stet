@@ -30,7 +30,7 @@ pub fn merge(story: Story, unsorted: [Mark]) -> Merged {
   var entries = marks.map(mark => Entry { mark, fate: fate_unless_proposed(mark), span: mark.span })
 
   proposed = proposals.collect(story, marks)
-  conflict_numbers = conflicts.find(proposed.map(proposal => proposal.span))
+  conflict_numbers = conflicts.find(proposed.map(proposal => proposal.footprint))
   var changes = Map<Span, Text>()
   for index, proposal in proposed {
     settle(edit entries, proposal, conflict_numbers[index])

@@ -34,3 +34,12 @@ test "a suggestion that changes nothing is a comment, and blocks no other" {
   result = merged([suggestion("Ana", 3, 7, "gato"), suggestion("Luis", 3, 7, "perro")])
   expect result.fates() == [:changes_nothing, :change]
 }
+
+test "an insertion that's joined to a rewrite still conflicts with a rival insertion" {
+  result = merged([
+    suggestion("Ana", 3, 7, "gato,"),
+    suggestion("Eva", 7, 7, ","),
+    suggestion("Luis", 7, 7, ";"),
+  ])
+  expect result.fates() == [:conflict(1), :conflict(1), :conflict(1)]
+}

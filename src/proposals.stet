@@ -1,10 +1,11 @@
 // Joins identical suggestions.
+import ./conflicts { Footprint }
 import ./marks { Mark }
 import ./span { Span }
 import ./story { Story, standard_spelling }
 
 // One way to rewrite a passage, and the indexes of the marks that suggest it.
-pub data Proposal { span: Span, replacement: Text, marks: List<Size> }
+pub data Proposal { span: Span, replacement: Text, marks: List<Size>, footprint: Footprint }
 
 // What a rewrite does to the story in its standard spelling, with all that stays the same trimmed
 // away. Two rewrites leave the story reading the same exactly when their effects are equal.
@@ -14,21 +15,26 @@ pub fn changes_nothing(story: Story, span: Span, replacement: Str) -> Bool {
   standard_spelling(story.passage(span)) == standard_spelling(replacement)
 }
 
-// Returns the proposals in the order of their spans. Each suggestion that changes something is in
-// exactly one.
+// Returns the proposals in the order of their footprints. Each suggestion that changes something is
+// in exactly one.
 pub fn collect(story: Story, marks: [Mark]) -> List<Proposal> {
   var separate = List<Proposal>()
   for index, mark in marks {
     :suggestion(replacement) = mark.kind else continue
     if changes_nothing(story, mark.span, replacement) { continue }
-    separate.push(Proposal { span: mark.span, replacement, marks: [index] })
+    separate.push(Proposal {
+      span: mark.span,
+      replacement,
+      marks: [index],
+      footprint: Footprint.of(mark.span),
+    })
   }
 
   separate.sort_by(proposal => (proposal.span.start, proposal.span.end))
   var joined = List<Proposal>(), latest = Map<Effect, Size>()
   for proposal in take separate {
-    effect = effect_of(story, proposal)
-    if latest.get(effect) is some(at) and is_same_place(joined[at].span, proposal.span) {
+    effect = effect_of(story, proposal.span, proposal.replacement)
+    if latest.get(effect) is some(at) and is_same_place(joined[at].span, proposal.span, effect) {
       joined[at].absorb(story, proposal)
     } else {
       latest[effect] = joined.size
@@ -36,16 +42,16 @@ pub fn collect(story: Story, marks: [Mark]) -> List<Proposal> {
     }
   }
 
-  joined.sort_by(proposal => (proposal.span.start, proposal.span.end))
+  joined.sort_by(proposal => proposal.footprint.first)
   joined
 }
 
 // Having the same effect isn't enough, since deleting the first "no " of "no no no" and deleting
 // the second are two suggestions. But a comma inserted after "casa" is the same as "casa" →
 // "casa,".
-fn is_same_place(a: Span, b: Span) -> Bool {
+fn is_same_place(a: Span, b: Span, effect: Effect) -> Bool {
   touch = a.start <= b.end and b.start <= a.end
-  a.clashes_with(b) or (touch and (a.is_point() or b.is_point()))
+  a.clashes_with(b) or (touch and effect.removed == 0)
 }
 
 fn Proposal.absorb(edit self, story: Story, later: Proposal) {
@@ -54,14 +60,15 @@ fn Proposal.absorb(edit self, story: Story, later: Proposal) {
   widened = @span.hull(later.span)
   @replacement.add(story.passage(Span { start: @span.end, end: widened.end }))
   @span = widened
+  @footprint = @footprint.hull(later.footprint)
   @marks.extend(later.marks)
 }
 
-fn effect_of(story: Story, proposal: Proposal) -> Effect {
-  start = story.standard_offset(proposal.span.start)
-  end = story.standard_offset(proposal.span.end)
+fn effect_of(story: Story, span: Span, typed: Str) -> Effect {
+  start = story.standard_offset(span.start)
+  end = story.standard_offset(span.end)
   before = story.standard.bytes[start..]
-  replacement = standard_spelling(proposal.replacement)
+  replacement = standard_spelling(typed)
   after = Spliced { head: replacement.bytes, tail: story.standard.bytes[end..] }
 
   shorter = min(before.size, after.size())

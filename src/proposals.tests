@@ -1,21 +1,21 @@
 import ./helpers { comment, span, suggestion }
 
-fn joined(text: Str, a: (Size, Size, Str), b: (Size, Size, Str)) -> List<Proposal> {
+fn joined(text: Str, a: (Size, Size, Str), b: (Size, Size, Str)) -> List<(Span, Text, List<Size>)> {
   collect(Story(text), [suggestion("Ana", a.0, a.1, a.2), suggestion("Luis", b.0, b.1, b.2)])
+    .map(proposal => (proposal.span, proposal.replacement, proposal.marks))
 }
 
 test "the same rewrite is joined, however its accents were typed" {
-  expect joined("un te", (3, 5, "té"), (3, 5, "te\u{301}"))
-    == [Proposal { span: span(3, 5), replacement: "té", marks: [0, 1] }]
+  expect joined("un te", (3, 5, "té"), (3, 5, "te\u{301}")) == [(span(3, 5), "té", [0, 1])]
 }
 
 test "the same rewrite is joined, however much was selected" {
   expect joined("el gato negro", (3, 13, "perro negro"), (0, 7, "el perro"))
-    == [Proposal { span: span(0, 13), replacement: "el perro negro", marks: [1, 0] }]
-  expect joined("casa sola", (0, 4, "casa,"), (4, 4, ","))
-    == [Proposal { span: span(0, 4), replacement: "casa,", marks: [0, 1] }]
-  expect joined("muy muy", (0, 4, ""), (3, 7, ""))
-    == [Proposal { span: span(0, 7), replacement: "muy", marks: [0, 1] }]
+    == [(span(0, 13), "el perro negro", [1, 0])]
+  expect joined("casa sola", (0, 4, "casa,"), (4, 4, ",")) == [(span(0, 4), "casa,", [0, 1])]
+  expect joined("casa sola", (0, 4, "casa,"), (4, 9, ", sola"))
+    == [(span(0, 9), "casa, sola", [0, 1])]
+  expect joined("muy muy", (0, 4, ""), (3, 7, "")) == [(span(0, 7), "muy", [0, 1])]
 }
 
 test "different rewrites aren't joined, and nor are deletions of separate words" {
@@ -33,9 +33,11 @@ test "effects are equal exactly when the rewritten stories are" {
   for start in 0..=4 {
     for end in start..=4 {
       for replacement in ["", "a", "b", "ab", "ba", "aab"] {
-        proposal = Proposal { span: span(start, end), replacement, marks: [] }
         rewrites.push(
-          (effect_of(Story(text), proposal), "{text[..start]}{replacement}{text[end..]}")
+          (
+            effect_of(Story(text), span(start, end), replacement),
+            "{text[..start]}{replacement}{text[end..]}",
+          )
         )
       }
     }
