@@ -41,6 +41,9 @@ pub data Mark {
 // One line for each thing that's wrong with a file.
 pub data Problems { lines: List<Text> }
 
+// Where each quote appears. Finding every "que" in a novel is too slow to repeat for each mark.
+type Places = Map<Text, List<Selection>>
+
 type Problem { message: Text }
 
 fn problem(message: Str) -> Problem { Problem { message } }
@@ -51,10 +54,10 @@ pub fn read(story: Story, file_name: Str, contents: [u8]) -> List<Mark> {
     fail Problems { lines: ["{file_name}: {e}"] }
   }
 
-  var marks = List<Mark>(), lines = List<Text>()
+  var marks = List<Mark>(), lines = List<Text>(), places: Places = Map()
   for index, written in file.marks {
     source = "{file_name}, mark {index + 1}"
-    mark = anchor(story, written, file.writer, source) catch e {
+    mark = anchor(story, edit places, written, file.writer, source) catch e {
       lines.push("{source}: {e.message}")
       continue
     }
@@ -66,7 +69,13 @@ pub fn read(story: Story, file_name: Str, contents: [u8]) -> List<Mark> {
   marks
 }
 
-fn anchor(story: Story, written: WrittenMark, file_writer: Writer?, source: Str) -> Mark {
+fn anchor(
+  story: Story,
+  edit places: Places,
+  written: WrittenMark,
+  file_writer: Writer?,
+  source: Str,
+) -> Mark {
   writer = written.writer else file_writer else fail problem(`it has no "writer"`)
   end = story.letter_count()
   general = Mark {
@@ -78,7 +87,7 @@ fn anchor(story: Story, written: WrittenMark, file_writer: Writer?, source: Str)
     replies: written.replies,
   }
 
-  selection = select(story, written) else {
+  selection = select(story, edit places, written) else {
     if written.replace is not none {
       fail problem(`"replace" needs a "quote", or "start" and "end"`)
     }
@@ -113,14 +122,17 @@ fn suggest(story: Story, mark: Mark, replacement: Str) -> Mark {
 }
 
 // Returns none if the mark names no passage.
-fn select(story: Story, written: WrittenMark) -> Selection? {
+fn select(story: Story, edit places: Places, written: WrittenMark) -> Selection? {
   if written.occurrence is not none and (written.quote is none or written.start is not none) {
     fail problem(`"occurrence" goes with a "quote" that has no "start"`)
   }
 
   match (written.start, written.end) {
     (some(start), some(end)) => select_by_offsets(story, start, end, written.quote)
-    (none, none) => select_by_quote(story, try written.quote, written.occurrence)
+    (none, none) => {
+      quote = try written.quote
+      choose(places.get_or_insert_by(quote, () => story.find(quote)), quote, written.occurrence)
+    }
     else => fail problem(`"start" and "end" go together`)
   }
 }
@@ -141,8 +153,7 @@ fn select_by_offsets(story: Story, start: Size, end: Size, quote: Quote?) -> Sel
   selection
 }
 
-fn select_by_quote(story: Story, quote: Quote, occurrence: Occurrence?) -> Selection {
-  found = story.find(quote)
+fn choose(found: [Selection], quote: Quote, occurrence: Occurrence?) -> Selection {
   if found.is_empty() { fail problem("«{quote}» isn't in the story") }
   appears = "«{quote}» appears {found.size.with_noun("time", "times")}"
   if occurrence is some(number) {
