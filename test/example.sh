@@ -1,0 +1,17 @@
+#!/bin/sh
+# Runs the built program on example/, and compares what it writes with the files there.
+set -eu
+
+example=$(dirname "$0")/../example
+cp "$example/cuento.txt" "$example/ana.json" "$example/luis.json" .
+"$PROGRAM" merge cuento.txt ana.json luis.json -o copy.md -r report.txt
+diff "$example/copy.md" copy.md
+diff "$example/report.txt" report.txt
+"$PROGRAM" reject copy.md | cmp - cuento.txt
+
+# A link to the story is still the story.
+ln -s cuento.txt link.md
+code=0
+"$PROGRAM" merge cuento.txt ana.json -o link.md 2> error.txt || code=$?
+test "$code" = 2
+cmp "$example/cuento.txt" cuento.txt
