@@ -18,14 +18,61 @@ pub fn Footprint.hull(self, other: Footprint) -> Footprint {
   Footprint { first: min(@first, other.first), last: max(@last, other.last) }
 }
 
+spec fn overlap(a: Footprint, b: Footprint) -> Bool { a.first <= b.last and b.first <= a.last }
+
+pub proof fn footprints_overlap_when_spans_clash(a: Span, b: Span) {
+  claim overlap(Footprint.of(a), Footprint.of(b)) == a.clashes_with(b)
+}
+
 // Takes footprints in order, and returns the number of each one's conflict, or none if it overlaps
 // no other. Those that overlap, directly or through others, get the same number, counting from 1.
 pub fn find(footprints: [Footprint]) -> List<Int?> {
-  require every i in 1..footprints.size { footprints[i - 1].first <= footprints[i].first }
+  proved require every j in 0..footprints.size {
+    every i in 0..j { footprints[i].first <= footprints[j].first }
+  }
+
+  claim result.size == footprints.size
+
+  // Neither of two rivals is favored.
+  claim every j in 0..footprints.size {
+    every i in 0..j {
+      if overlap(footprints[i], footprints[j]) { result[i] is not none and result[i] == result[j] }
+    }
+  }
+
+  // None is in a conflict without a rival.
+  claim every i in 0..footprints.size {
+    if result[i] is not none {
+      any j in 0..footprints.size { i != j and overlap(footprints[i], footprints[j]) }
+    }
+  }
 
   var numbers = List<Int?>(), count = 0
   var reach = -1  // This is the furthest place so far.
   for index, footprint in footprints {
+    invariant numbers.size == index
+    invariant every i in 0..index { footprints[i].last <= reach }
+    invariant reach == -1 or any i in 0..index { footprints[i].last == reach }
+    invariant every i in 0..index {
+      if index < footprints.size and footprints[index].first <= footprints[i].last {
+        numbers[i] == count
+      }
+    }
+
+    invariant every j in 0..index {
+      every i in 0..j {
+        if overlap(footprints[i], footprints[j]) {
+          numbers[i] is not none and numbers[i] == numbers[j]
+        }
+      }
+    }
+
+    invariant every i in 0..index {
+      if numbers[i] is not none {
+        any j in 0..footprints.size { i != j and overlap(footprints[i], footprints[j]) }
+      }
+    }
+
     // Since they're in order, one that overlaps any later one overlaps the next.
     overlaps_earlier = footprint.first <= reach
     overlaps_later = index + 1 < footprints.size and footprints[index + 1].first <= footprint.last

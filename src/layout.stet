@@ -4,15 +4,62 @@ import ./span { Span }
 // A stretch or a point of the story, and the indexes of the anchors that cover it, in order.
 pub data Piece { span: Span, anchors: List<Size> }
 
+// The spans run from the story's start to `end`, and each starts where the one before it ends.
+pub spec fn tiles(spans: [Span], end: Int) -> Bool {
+  if spans.is_empty() { return end == 0 }
+  spans[0].start == 0
+    and spans[spans.size - 1].end == end
+    and every i in 1..spans.size { spans[i - 1].end == spans[i].start }
+}
+
+// No two share a letter or a point.
+pub spec fn are_separate(spans: [Span]) -> Bool {
+  every j in 0..spans.size {
+    every i in 0..j { spans[i].end <= spans[j].start and spans[i] != spans[j] }
+  }
+}
+
+// No anchor starts or ends inside a span, and each one that's a point is among them.
+pub spec fn respect(spans: [Span], anchors: [Span]) -> Bool {
+  every anchor in anchors {
+    (if anchor.is_point() { spans.has(anchor) }) and every span in spans {
+      not (span.start < anchor.start < span.end) and not (span.start < anchor.end < span.end)
+    }
+  }
+}
+
 // Returns the whole story as pieces, in order, cut only where an anchor starts or ends.
 pub fn divide(letter_count: Size, anchors: [Span]) -> List<Piece> {
   require anchors.all(anchor => anchor.end <= letter_count)
+  claim tiles(result.map(piece => piece.span), letter_count)
+  claim are_separate(result.map(piece => piece.span))
+  claim respect(result.map(piece => piece.span), anchors)
+  claim every piece in result {
+    every i in 0..anchors.size { piece.anchors.has(i) == anchors[i].covers(piece.span) }
+  }
 
   spans = cut(letter_count, anchors)
   var pieces = spans.map(span => Piece { span, anchors: [] })
   for index, anchor in anchors {
+    invariant pieces.size == spans.size
+    invariant every p in 0..spans.size { pieces[p].span == spans[p] }
+    invariant every p in 0..spans.size {
+      every i in 0..anchors.size {
+        pieces[p].anchors.has(i) == (i < index and anchors[i].covers(spans[p]))
+      }
+    }
+
     var at = spans.partition_point(span => span.start < anchor.start)
     while at < spans.size and spans[at].end <= anchor.end {
+      invariant pieces.size == spans.size and 0 <= at
+      invariant every p in 0..spans.size { pieces[p].span == spans[p] }
+      invariant every p in 0..spans.size {
+        every i in 0..anchors.size {
+          pieces[p].anchors.has(i)
+            == ((i < index or (i == index and p < at)) and anchors[i].covers(spans[p]))
+        }
+      }
+
       if anchor.covers(spans[at]) { pieces[at].anchors.push(index) }
       at += 1
     }
@@ -22,10 +69,22 @@ pub fn divide(letter_count: Size, anchors: [Span]) -> List<Piece> {
 }
 
 fn cut(letter_count: Size, anchors: [Span]) -> List<Span> {
+  claim tiles(result, letter_count), are_separate(result), respect(result, anchors)
+
   var is_edge = List.filled(letter_count + 1, false)
   var has_point = List.filled(letter_count + 1, false)
   is_edge[letter_count] = true
-  for anchor in anchors {
+  for index, anchor in anchors {
+    invariant is_edge.size == letter_count + 1
+      and has_point.size == letter_count + 1
+      and is_edge[letter_count]
+    invariant every done in anchors[..index] {
+      done.end <= letter_count
+        and is_edge[done.start]
+        and is_edge[done.end]
+        and (if done.is_point() { has_point[done.start] })
+    }
+
     is_edge[anchor.start] = true
     is_edge[anchor.end] = true
     if anchor.is_point() { has_point[anchor.start] = true }
@@ -33,6 +92,18 @@ fn cut(letter_count: Size, anchors: [Span]) -> List<Span> {
 
   var spans = List<Span>(), start = 0
   for at in 0..letter_count + 1 {
+    invariant 0 <= start <= at and tiles(spans, start) and are_separate(spans)
+    invariant every span in spans { span.end <= start and span.end < at }
+    invariant every inner in start + 1..at { not is_edge[inner] }
+    invariant start <= letter_count and (if at > letter_count { start == letter_count })
+    invariant every span in spans {
+      every inner in span.start + 1..span.end { not is_edge[inner] }
+    }
+
+    invariant every anchor in anchors {
+      if anchor.is_point() and anchor.start < at { spans.has(anchor) }
+    }
+
     if not is_edge[at] { continue }
     if start < at { spans.push(Span { start, end: at }) }
     if has_point[at] { spans.push(Span { start: at, end: at }) }

@@ -25,23 +25,71 @@ pub data Merged { entries: List<Entry>, pieces: List<Piece>, changes: Map<Span, 
 // Returns the name by which the manuscript and the report know an entry, as in "#3 Ana".
 pub fn Merged.label(self, index: Size) -> Text { "#{index + 1} {@entries[index].mark.writer}" }
 
-pub fn merge(story: Story, unsorted: [Mark]) -> Merged {
-  marks = unsorted.sorted_by(mark => (mark.span.start, mark.span.end, mark.writer[..]))
-  var entries = marks.map(mark => Entry { mark, fate: fate_unless_proposed(mark), span: mark.span })
+spec fn has_no_favorite(entries: [Entry]) -> Bool {
+  every a in entries {
+    every b in entries {
+      if a.fate is :change and b.fate is :change and a.mark.span.clashes_with(b.mark.span) {
+        a.span == b.span
+      }
+    }
+  }
+}
 
+pub fn merge(story: Story, unsorted: [Mark]) -> Merged {
+  // Each mark has one entry, as it was written, whose span holds all that the reader marked.
+  claim is_permutation(result.entries.map(entry => entry.mark), unsorted)
+  claim every entry in result.entries { entry.span.holds(entry.mark.span) }
+
+  // Two suggestions that clash only both stand if they're one and the same change.
+  claim has_no_favorite(result.entries)
+  claim layout.tiles(result.pieces.map(piece => piece.span), story.letter_count())
+  claim layout.are_separate(result.pieces.map(piece => piece.span))
+  claim every piece in result.pieces {
+    every i in 0..result.entries.size {
+      piece.anchors.has(i) == result.entries[i].span.covers(piece.span)
+    }
+  }
+
+  marks = unsorted.sorted_by(mark => (mark.span.start, mark.span.end, mark.writer[..]))
+  (settled, changes) = settle_all(story, marks)
+  changed = changes.keys()
+  entries = settled.map(entry => Entry { ..entry, span: widen(entry.span, changed) })
+  prove entries.map(entry => entry.mark) == marks
+  pieces = layout.divide(story.letter_count(), entries.map(entry => entry.span))
+  Merged { entries, pieces, changes }
+}
+
+spec fn are_entries_for(entries: [Entry], marks: [Mark]) -> Bool {
+  entries.size == marks.size and every i in 0..marks.size {
+    entries[i].mark == marks[i] and entries[i].span.holds(marks[i].span)
+  }
+}
+
+// Gives each mark its fate, and returns the changes that stand, in order.
+fn settle_all(story: Story, marks: [Mark]) -> (List<Entry>, Map<Span, Text>) {
+  claim are_entries_for(result.0, marks), has_no_favorite(result.0)
+
+  var entries = marks.map(mark => Entry { mark, fate: fate_unless_proposed(mark), span: mark.span })
   proposed = proposals.collect(story, marks)
   conflict_numbers = conflicts.find(proposed.map(proposal => proposal.footprint))
   var changes = Map<Span, Text>()
   for index, proposal in proposed {
+    invariant are_entries_for(entries, marks)
+    invariant every i in 0..entries.size {
+      if entries[i].fate is :change {
+        any p in 0..index {
+          conflict_numbers[p] is none
+            and proposed[p].marks.has(i)
+            and entries[i].span == proposed[p].span
+        }
+      }
+    }
+
     settle(edit entries, proposal, conflict_numbers[index])
     if conflict_numbers[index] is none { changes[proposal.span] = proposal.replacement }
   }
 
-  changed = changes.keys()
-  for edit entry in entries { entry.span = widen(entry.span, changed) }
-
-  pieces = layout.divide(story.letter_count(), entries.map(entry => entry.span))
-  Merged { entries, pieces, changes }
+  (entries, changes)
 }
 
 fn fate_unless_proposed(mark: Mark) -> Fate {
@@ -52,6 +100,17 @@ fn fate_unless_proposed(mark: Mark) -> Fate {
 }
 
 fn settle(edit entries: List<Entry>, proposal: Proposal, conflict: Int?) {
+  claim entries.size == (old entries).size
+  claim every i in 0..entries.size {
+    entries[i].mark == (old entries)[i].mark
+      and if proposal.marks.has(i) and conflict is none {
+        entries[i].span == proposal.span
+      } else {
+        entries[i].span == (old entries)[i].span
+          and (if entries[i].fate is :change { (old entries)[i].fate is :change })
+      }
+  }
+
   first = proposal.marks.min() else panic("a proposal comes from a mark")
   for index in proposal.marks {
     edit entry = entries[index]

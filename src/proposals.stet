@@ -15,11 +15,28 @@ pub fn changes_nothing(story: Story, span: Span, replacement: Str) -> Bool {
   standard_spelling(story.passage(span)) == standard_spelling(replacement)
 }
 
+// The proposal takes up all that each of its marks does.
+pub spec fn Proposal.stands_for(self, marks: [Mark]) -> Bool {
+  every index in @marks {
+    index < marks.size
+      and @span.holds(marks[index].span)
+      and @footprint.first <= Footprint.of(marks[index].span).first
+      and Footprint.of(marks[index].span).last <= @footprint.last
+  }
+}
+
 // Returns the proposals in the order of their footprints. Each suggestion that changes something is
 // in exactly one.
 pub fn collect(story: Story, marks: [Mark]) -> List<Proposal> {
+  claim every proposal in result { proposal.stands_for(marks) }
+  claim every j in 0..result.size {
+    every i in 0..j { result[i].footprint.first <= result[j].footprint.first }
+  }
+
   var separate = List<Proposal>()
   for index, mark in marks {
+    invariant every each in separate { each.stands_for(marks) }
+
     :suggestion(replacement) = mark.kind else continue
     if changes_nothing(story, mark.span, replacement) { continue }
     separate.push(Proposal {
@@ -33,6 +50,8 @@ pub fn collect(story: Story, marks: [Mark]) -> List<Proposal> {
   separate.sort_by(proposal => (proposal.span.start, proposal.span.end))
   var joined = List<Proposal>(), latest = Map<Effect, Size>()
   for proposal in take separate {
+    invariant every each in joined { each.stands_for(marks) }
+
     effect = effect_of(story, proposal.span, proposal.replacement)
     if latest.get(effect) is some(at) and is_same_place(joined[at].span, proposal.span, effect) {
       joined[at].absorb(story, proposal)

@@ -4,6 +4,8 @@ pub data Span { start: Size, end: Size } where start <= end
 
 pub fn Span.is_point(self) -> Bool { @start == @end }
 
+pub spec fn Span.holds(self, other: Span) -> Bool { @start <= other.start and other.end <= @end }
+
 // Returns the smallest span that holds both.
 pub fn Span.hull(self, other: Span) -> Span {
   Span { start: min(@start, other.start), end: max(@end, other.end) }
