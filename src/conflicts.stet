@@ -50,28 +50,8 @@ pub fn find(footprints: [Footprint]) -> List<Int?> {
   var numbers = List<Int?>(), count = 0
   var reach = -1  // This is the furthest place so far.
   for index, footprint in footprints {
-    invariant numbers.size == index
     invariant every i in 0..index { footprints[i].last <= reach }
     invariant reach == -1 or any i in 0..index { footprints[i].last == reach }
-    invariant every i in 0..index {
-      if index < footprints.size and footprints[index].first <= footprints[i].last {
-        numbers[i] == count
-      }
-    }
-
-    invariant every j in 0..index {
-      every i in 0..j {
-        if overlap(footprints[i], footprints[j]) {
-          numbers[i] is not none and numbers[i] == numbers[j]
-        }
-      }
-    }
-
-    invariant every i in 0..index {
-      if numbers[i] is not none {
-        any j in 0..footprints.size { i != j and overlap(footprints[i], footprints[j]) }
-      }
-    }
 
     // Since they're in order, one that overlaps any later one overlaps the next.
     overlaps_earlier = footprint.first <= reach

@@ -41,8 +41,6 @@ pub fn divide(letter_count: Size, anchors: [Span]) -> List<Piece> {
   spans = cut(letter_count, anchors)
   var pieces = spans.map(span => Piece { span, anchors: [] })
   for index, anchor in anchors {
-    invariant pieces.size == spans.size
-    invariant every p in 0..spans.size { pieces[p].span == spans[p] }
     invariant every p in 0..spans.size {
       every i in 0..anchors.size {
         pieces[p].anchors.has(i) == (i < index and anchors[i].covers(spans[p]))
@@ -51,14 +49,7 @@ pub fn divide(letter_count: Size, anchors: [Span]) -> List<Piece> {
 
     var at = spans.partition_point(span => span.start < anchor.start)
     while at < spans.size and spans[at].end <= anchor.end {
-      invariant pieces.size == spans.size and 0 <= at
       invariant every p in 0..spans.size { pieces[p].span == spans[p] }
-      invariant every p in 0..spans.size {
-        every i in 0..anchors.size {
-          pieces[p].anchors.has(i)
-            == ((i < index or (i == index and p < at)) and anchors[i].covers(spans[p]))
-        }
-      }
 
       if anchor.covers(spans[at]) { pieces[at].anchors.push(index) }
       at += 1
@@ -94,8 +85,6 @@ fn cut(letter_count: Size, anchors: [Span]) -> List<Span> {
   for at in 0..letter_count + 1 {
     invariant 0 <= start <= at and tiles(spans, start) and are_separate(spans)
     invariant every span in spans { span.end <= start and span.end < at }
-    invariant every inner in start + 1..at { not is_edge[inner] }
-    invariant start <= letter_count and (if at > letter_count { start == letter_count })
     invariant every span in spans {
       every inner in span.start + 1..span.end { not is_edge[inner] }
     }

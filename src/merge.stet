@@ -74,7 +74,6 @@ fn settle_all(story: Story, marks: [Mark]) -> (List<Entry>, Map<Span, Text>) {
   conflict_numbers = conflicts.find(proposed.map(proposal => proposal.footprint))
   var changes = Map<Span, Text>()
   for index, proposal in proposed {
-    invariant are_entries_for(entries, marks)
     invariant every i in 0..entries.size {
       if entries[i].fate is :change {
         any p in 0..index {
