@@ -42,8 +42,14 @@ pub fn merge(story: Story, unsorted: [Mark]) -> Merged {
 
   // Two suggestions that clash only both stand if they're one and the same change.
   claim has_no_favorite(result.entries)
+
+  // The pieces are the whole story, once, and each entry is on just those that make up its span.
   claim layout.tiles(result.pieces.map(piece => piece.span), story.letter_count())
   claim layout.are_separate(result.pieces.map(piece => piece.span))
+  claim layout.respect(
+    result.pieces.map(piece => piece.span),
+    result.entries.map(entry => entry.span),
+  )
   claim every piece in result.pieces {
     every i in 0..result.entries.size {
       piece.anchors.has(i) == result.entries[i].span.covers(piece.span)
