@@ -14,3 +14,29 @@
    conflicts with mine, it stays a suggestion.
 6. The report tells me of every anchor that was widened, divided or demoted.
 7. The story and the readers' files are never overwritten.
+
+## Other rules
+- A letter is a Unicode grapheme. A suggestion that's widened to whole letters still makes just the
+  change that was asked for, and one that leaves a loose accent takes in the letter before it.
+- A quote matches however its accents and line ends are encoded. It only matches part of a letter if
+  it matches whole letters nowhere. Offsets don't count a byte-order mark, which the copy keeps.
+- Suggestions are identical if they overlap and leave the story reading the same, however much each
+  reader selected. So are neighbors that only insert the same text. The change covers them all.
+- Suggestions conflict if they share a letter, if one inserts inside another, or if both insert at
+  one point. That goes for two by the same reader too, and votes don't settle it. Neighbors don't
+  conflict.
+- A demoted suggestion stays on its own passage. One that changes nothing is demoted too, and
+  conflicts with no other.
+- A change is never divided for a comment's sake. A comment that starts or ends inside a change is
+  widened to take in all of it, and is attached to it there.
+- Comments are never joined, even if they're identical. One on the whole story goes at its end.
+- Marks are numbered by where they start and end, then by writer, and then by file name and their
+  order in the file, so the order of the command line doesn't matter.
+- Text that looks like CriticMarkup, such as `{++` or `~>`, is written in parts, so that it's still
+  exact. In unmarked text an empty comment separates them. In a comment, a backslash breaks the sign.
+- A highlight or a change may run across paragraphs, and a comment keeps its line breaks.
+- An unknown JSON field is an error, so that nothing is dropped unseen. So are replies that are
+  nested deeper than the JSON reader allows, which is some 250 levels.
+- The report also lists joined suggestions. It gives places as line:column, in letters, shows a line
+  break as ¶, and shortens a passage of over 60 letters.
+- Each output file is replaced whole or not at all, and the report is saved before the copy.
