@@ -16,8 +16,14 @@ const replacements: List<Text> = ["", "", "a", "e", "é", "e\u{301}", "aa"]
 const signs: List<Text> =
   `{++ ++} {-- --} {~~ ~> ~~} {== ==} {>> <<} { } ++ -- == ~ > <`.words().map(sign => "{sign}")
 
-// A reader's mark, in bytes of the story. Each has a writer of its own.
-data Wish { writer: Text, start: Int, end: Int, replacement: Text?, note: Text }
+// A passage in bytes of the story, and the JSON fields that name it. The whole story has none.
+data Place { start: Int, end: Int, fields: Text }
+
+// Replies as JSON, and the comments that they should become.
+data Thread { written: Text, comments: List<Text> }
+
+// A reader's mark. Each has a writer of its own.
+data Wish { writer: Text, place: Place, replacement: Text?, note: Text, thread: Thread }
 
 // A highlight, a change or a point in the copy, in bytes of the story, and the comments after it.
 data Spot { start: Int, end: Int, replacement: Text? = none, comments: List<Text> = [] }
@@ -31,12 +37,88 @@ fn scribble(edit rng: random.Rng, has_signs: Bool) -> Text {
   text
 }
 
-fn as_json(text: Str, wish: Wish) -> Text {
-  replace = if wish.replacement is some(typed) { `,"replace":` + json.quote(typed) } else { "" }
+fn standard(text: Str) -> Text { unicode.nfc(text.replace("\r\n", "\n")) }
+
+// Returns where each letter starts, and then where the text ends.
+fn edges_of(text: Str) -> List<Int> {
+  var edges: List<Int> = [0]
+  for letter in unicode.graphemes(text) { edges.push(edges[edges.size - 1] + letter.size) }
+  edges
+}
+
+// Returns each stretch between two of the offsets that passes the test, in order.
+fn stretches(text: Str, offsets: [Int], is_wanted: fn(Str) -> Bool) -> List<(Int, Int)> {
+  var found = List<(Int, Int)>()
+  for index, start in offsets {
+    for end in offsets[index..] {
+      if is_wanted(text[start..end]) { found.push((start, end)) }
+    }
+  }
+
+  found
+}
+
+fn draw_place(edit rng: random.Rng, text: Str) -> Place {
+  offsets = unicode.char_indices(text).map(((at, _)) => Int(at)) + [text.size]
+  first = rng.below(offsets.size)
+  last = first + rng.below(min(offsets.size - first, 5))
+  selected = text[offsets[first]..offsets[last]]
+  if selected.is_empty() or rng.below(2) == 0 {
+    fields = "\"start\":{first},\"end\":{last},"
+    return Place { start: offsets[first], end: offsets[last], fields }
+  }
+
+  // A quote of whole letters may be spelled in any way. Any other has to be exact.
+  whole = stretches(text, edges_of(text), each => standard(each) == standard(selected))
+  (found, quote) = if whole.is_empty() {
+    (stretches(text, offsets, each => each == selected), "{selected}")
+  } else {
+    (whole, pick(edit rng, [selected, standard(selected), unicode.nfd(selected)]))
+  }
+
+  chosen = rng.below(found.size)
+  occurrence = if found.size > 1 { "\"occurrence\":{chosen + 1}," } else { "" }
+  (start, end) = found[chosen]
+  Place { start, end, fields: "\"quote\":{json.quote(quote)},{occurrence}" }
+}
+
+// Each reply's text says where in the thread it belongs, as in "to W3.0.1".
+fn draw_thread(edit rng: random.Rng, has_signs: Bool, parent: Str, depth: Int) -> Thread {
+  var written = List<Text>(), comments = List<Text>()
+  for number in 0..if depth > 3 { 0 } else { rng.below(3) } {
+    writer = pick(edit rng, ["Eva", "Inés"]) + scribble(edit rng, has_signs)
+    text = "to {parent}.{number}{pick(edit rng, ["", "\nand"])}{scribble(edit rng, has_signs)}"
+    answers = draw_thread(edit rng, has_signs, "{parent}.{number}", depth + 1)
+    written.push(
+      "\{\"writer\":{json.quote(writer)},\"text\":{json.quote(text)},\"replies\":{answers.written}}"
+    )
+    comments += ["{"↳".repeat(depth)} {writer}: {text}"] + answers.comments
+  }
+
+  Thread { written: "[{written.join(",")}]", comments }
+}
+
+fn draw_wish(edit rng: random.Rng, text: Str, has_signs: Bool, writer: Str) -> Wish {
+  general = Wish {
+    writer,
+    place: Place { start: text.size, end: text.size, fields: "" },
+    replacement: none,
+    note: "note" + scribble(edit rng, has_signs),
+    thread: draw_thread(edit rng, has_signs, writer, 1),
+  }
+
+  if rng.below(12) == 0 { return general }
+  comment = Wish { ..general, place: draw_place(edit rng, text) }
+  if rng.below(4) == 0 { return comment }
+  typed = scribble(edit rng, has_signs) + pick(edit rng, replacements)
+  Wish { ..comment, replacement: typed + scribble(edit rng, has_signs) }
+}
+
+fn as_json(wish: Wish) -> Text {
+  replace = if wish.replacement is some(typed) { "\"replace\":{json.quote(typed)}," } else { "" }
   """
-    \{"writer":"{wish.writer}","comment":{json.quote(wish.note)},
-    "start":{text[..wish.start].char_count()},"end":{text[..wish.end].char_count()}{replace},
-    "replies":[\{"writer":"Eva","text":"to {wish.writer}"}]}
+    \{"writer":"{wish.writer}",{wish.place.fields}{replace}
+    "comment":{json.quote(wish.note)},"replies":{wish.thread.written}}
     """
 }
 
@@ -96,7 +178,7 @@ fn add_part(edit spots: List<Spot>, part: Spot) {
 
 // No workshop has a backslash of its own, so each one here is only there to break a sign.
 fn add_comment(edit spots: List<Spot>, at: Int, comment: Str) {
-  is_on_point = comment.contains("at this point") or comment.contains("inserting")
+  is_on_point = ["at this point", "inserting", "whole story"].any(each => comment.contains(each))
   last = spots.last()
   if last?.end != at or (is_on_point and last?.start != at) {
     spots.push(Spot { start: at, end: at })
@@ -106,22 +188,25 @@ fn add_comment(edit spots: List<Spot>, at: Int, comment: Str) {
 }
 
 fn rewritten(text: Str, start: Int, end: Int, replacement: Str) -> Text {
-  unicode.nfc("{text[..start]}{replacement}{text[end..]}".replace("\r\n", "\n"))
+  standard("{text[..start]}{replacement}{text[end..]}")
 }
 
 // Returns the story as this reader wants it, or none if that's how it is already.
 fn Wish.outcome(self, text: Str) -> Text? {
-  wanted = rewritten(text, @start, @end, try @replacement)
+  wanted = rewritten(text, @place.start, @place.end, try @replacement)
   if wanted == rewritten(text, 0, 0, "") { none } else { wanted }
 }
 
 // Returns the letters that a suggestion changes. An accent that it leaves loose changes the letter
 // before it too.
 fn whole_letters(text: Str, wish: Wish, edges: [Int]) -> (Int, Int) {
-  start = edges.last_where(edge => edge <= wish.start) else panic("0 is an edge")
-  end = edges.first_where(edge => edge >= wish.end) else panic("the end is an edge")
+  start = edges.last_where(edge => edge <= wish.place.start) else panic("0 is an edge")
+  end = edges.first_where(edge => edge >= wish.place.end) else panic("the end is an edge")
   typed = wish.replacement else panic("it's a suggestion")
-  (unicode.grapheme_start("{text[..wish.start]}{typed}{text[wish.end..end]}", start), end)
+  (
+    unicode.grapheme_start("{text[..wish.place.start]}{typed}{text[wish.place.end..end]}", start),
+    end,
+  )
 }
 
 fn overlap(a: (Int, Int), b: (Int, Int)) -> Bool { a == b or (a.0 < b.1 and b.0 < a.1) }
@@ -140,31 +225,14 @@ fn try_workshop(seed: Int, has_signs: Bool) {
     text.add(pick(edit rng, letters) + scribble(edit rng, has_signs))
   }
 
-  var edges: List<Int> = [0]
-  for letter in unicode.graphemes(text) { edges.push(edges[edges.size - 1] + letter.size) }
-
-  offsets = unicode.char_indices(text).map(((at, _)) => Int(at)) + [text.size]
+  edges = edges_of(text)
   var wishes = List<Wish>()
   for number in 0..rng.below(7) {
-    first = rng.below(offsets.size)
-    last = first + rng.below(min(offsets.size - first, 5))
-    replacement: Text? = if rng.below(3) == 0 {
-      none
-    } else {
-      scribble(edit rng, has_signs) + pick(edit rng, replacements) + scribble(edit rng, has_signs)
-    }
-
-    wishes.push(Wish {
-      writer: "W{number}",
-      start: offsets[first],
-      end: offsets[last],
-      replacement,
-      note: "note" + scribble(edit rng, has_signs),
-    })
+    wishes.push(draw_wish(edit rng, text, has_signs, "W{number}"))
   }
 
   story = Story(text)
-  file = `{"marks":[` + wishes.map(wish => as_json(text, wish)).join(",") + "]}"
+  file = `{"marks":[` + wishes.map(as_json).join(",") + "]}"
   merged = merge.merge(story, marks.read(story, "f", file))
   (rejected, spots) = parse(manuscript.write(story, merged), edges)
   expect rejected == text
@@ -179,7 +247,7 @@ fn try_workshop(seed: Int, has_signs: Bool) {
 
     said = paragraphs.first_where(each => each.contains("{wish.writer} (f")) else ""
     expect said.contains("  widened")
-      == (own[0].start != wish.start or own[own.size - 1].end != wish.end)
+      == (own[0].start != wish.place.start or own[own.size - 1].end != wish.place.end)
     is_in_parts =
       own.any(spot => has_sign(text[spot.start..spot.end]) or has_sign(spot.replacement else ""))
     expect said.contains("  divided") == (own.size > 1 or is_in_parts)
@@ -194,9 +262,12 @@ fn expect_thread(wish: Wish, own: [Spot]) {
     panic("a comment was lost")
   }
 
-  expect comments[at].ends_with(": {wish.note}") and comments[at + 1] == "↳ Eva: to {wish.writer}"
-  expect comments.count(each => each.contains(wish.writer)) == own.size + 1
-  expect own[0].start <= wish.start and wish.end <= own[own.size - 1].end
+  replies = wish.thread.comments
+  expect comments[at].ends_with(": {wish.note}")
+    and comments[at + 1..].first_items(replies.size) == replies
+  expect comments[at].contains("on the whole story") == wish.place.fields.is_empty()
+  expect comments.count(each => each.contains(wish.writer)) == own.size + replies.size
+  expect own[0].start <= wish.place.start and wish.place.end <= own[own.size - 1].end
   for index in 1..own.size { expect own[index - 1].end == own[index].start }
 }
 
