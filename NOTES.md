@@ -24,7 +24,7 @@
   reader selected. So are neighbors that only insert the same text. The change covers them all.
 - Suggestions conflict if they share a letter, if one inserts inside another, or if both insert at
   one point. That goes for two by the same reader too, and votes don't settle it. Neighbors don't
-  conflict.
+  conflict, but where two are joined, an insertion between them is inside their change.
 - A demoted suggestion stays on its own passage. One that changes nothing is demoted too, and
   conflicts with no other.
 - A change is never divided for a comment's sake. A comment that starts or ends inside a change is

@@ -43,3 +43,12 @@ test "an insertion that's joined to a rewrite still conflicts with a rival inser
   ])
   expect result.fates() == [:conflict(1), :conflict(1), :conflict(1)]
 }
+
+test "an insertion where two joined neighbors meet is inside their change" {
+  result = merged([
+    suggestion("Ana", 3, 7, "gato,"),
+    suggestion("Eva", 7, 13, ", negro"),
+    suggestion("Luis", 7, 7, ";"),
+  ])
+  expect result.fates() == [:conflict(1), :conflict(1), :conflict(1)]
+}

@@ -209,14 +209,63 @@ fn whole_letters(text: Str, wish: Wish, edges: [Int]) -> (Int, Int) {
   )
 }
 
-fn overlap(a: (Int, Int), b: (Int, Int)) -> Bool { a == b or (a.0 < b.1 and b.0 < a.1) }
+// A suggestion that changes something, the letters that it's on and the story that it asks for.
+data Rewrite { writer: Text, start: Int, end: Int, outcome: Text }
 
-fn has_rival(text: Str, edges: [Int], wishes: [Wish], wish: Wish) -> Bool {
-  wishes.any(
-    other => other.outcome(text) is some(theirs)
-      and theirs != wish.outcome(text)
-      and overlap(whole_letters(text, other, edges), whole_letters(text, wish, edges))
-  )
+fn overlap(a: Rewrite, b: Rewrite) -> Bool {
+  (a.start == b.start and a.end == b.end) or (a.start < b.end and b.start < a.end)
+}
+
+fn only_inserts(before: [u8], after: [u8]) -> Bool {
+  for at in 0..=before.size {
+    if after.starts_with(before[..at]) and after[at..].ends_with(before[at..]) { return true }
+  }
+
+  false
+}
+
+fn are_identical(text: Str, a: Rewrite, b: Rewrite) -> Bool {
+  are_neighbors = a.end == b.start or b.end == a.start
+  a.outcome == b.outcome
+    and (overlap(a, b) or (are_neighbors and only_inserts(standard(text), a.outcome)))
+}
+
+// Returns the rewrites in groups of those that are identical, directly or through others.
+fn groups_of(text: Str, wishes: [Wish]) -> List<List<Rewrite>> {
+  var groups = List<List<Rewrite>>()
+  for wish in wishes {
+    outcome = wish.outcome(text) else continue
+    (start, end) = whole_letters(text, wish, edges_of(text))
+    rewrite = Rewrite { writer: wish.writer, start, end, outcome }
+    var joined: List<Rewrite> = [rewrite], apart = List<List<Rewrite>>()
+    for group in groups {
+      if group.any(each => are_identical(text, each, rewrite)) {
+        joined += group
+      } else {
+        apart.push(group)
+      }
+    }
+
+    groups = apart + [joined]
+  }
+
+  groups
+}
+
+// Returns the one change that covers the whole group.
+fn covering(group: [Rewrite]) -> Rewrite {
+  var all_of_it = group[0]
+  for rewrite in group {
+    all_of_it.start = min(all_of_it.start, rewrite.start)
+    all_of_it.end = max(all_of_it.end, rewrite.end)
+  }
+
+  all_of_it
+}
+
+fn are_rivals(ours: [Rewrite], theirs: [Rewrite]) -> Bool {
+  ours != theirs
+    and (overlap(covering(ours), covering(theirs)) or ours.any(a => theirs.any(b => overlap(a, b))))
 }
 
 fn try_workshop(seed: Int, has_signs: Bool) {
@@ -240,10 +289,17 @@ fn try_workshop(seed: Int, has_signs: Bool) {
   expect spots.all(spot => not spot.comments.is_empty())
 
   paragraphs = report.write(story, merged).split_text("\n\n").map(each => "{each}")
+  groups = groups_of(text, wishes)
+  standing = groups.filter(group => not groups.any(other => are_rivals(group, other)))
+  expect spots.count(spot => spot.replacement is not none) == standing.size
   for wish in wishes {
     own = spots.filter(spot => spot.comments.any(each => each.contains(wish.writer)))
     expect_thread(wish, own)
-    is_demoted = expect_fair_fate(text, edges, wishes, wish, own[0])
+    group = groups.first_where(each => each.any(rewrite => rewrite.writer == wish.writer)) else []
+    stands = standing.has(group)
+    if stands { expect_change(text, wish, covering(group), own) }
+    is_demoted = wish.replacement is not none and not stands
+    if is_demoted { expect_alternative(text, wish, own) }
 
     said = paragraphs.first_where(each => each.contains("{wish.writer} (f")) else ""
     expect said.contains("  widened")
@@ -252,6 +308,8 @@ fn try_workshop(seed: Int, has_signs: Bool) {
       own.any(spot => has_sign(text[spot.start..spot.end]) or has_sign(spot.replacement else ""))
     expect said.contains("  divided") == (own.size > 1 or is_in_parts)
     expect said.contains("  demoted") == is_demoted
+    first = group.min_by(rewrite => (rewrite.start, rewrite.end, rewrite.writer[..]))
+    expect said.contains("  joined") == (first is some(rewrite) and rewrite.writer != wish.writer)
   }
 }
 
@@ -271,18 +329,37 @@ fn expect_thread(wish: Wish, own: [Spot]) {
   for index in 1..own.size { expect own[index - 1].end == own[index].start }
 }
 
-// Returns true if the wish is a suggestion that became a comment.
-fn expect_fair_fate(text: Str, edges: [Int], wishes: [Wish], wish: Wish, spot: Spot) -> Bool {
-  outcome = wish.outcome(text) else return wish.replacement is not none
-  if spot.comments.any(each => each.contains("{wish.writer} suggests this")) {
-    expect not has_rival(text, edges, wishes, wish)
-    expect rewritten(text, spot.start, spot.end, spot.replacement else panic("no change"))
-      == outcome
-    return false
+// A suggestion that stands is one change, on just what its readers marked, that does as they asked.
+fn expect_change(text: Str, wish: Wish, wanted: Rewrite, own: [Spot]) {
+  [spot] = own else panic("a change was divided")
+  expect spot.start == wanted.start and spot.end == wanted.end
+  expect spot.comments.any(each => each.contains("{wish.writer} suggests this"))
+  expect rewritten(text, spot.start, spot.end, spot.replacement else panic("it isn't a change"))
+    == wanted.outcome
+}
+
+// One that's demoted stays on its own passage, and quotes a rewrite that does as its reader asked.
+fn expect_alternative(text: Str, wish: Wish, own: [Spot]) {
+  heading = own[0].comments.first_where(each => each.contains("{wish.writer} suggests ")) else ""
+  outcome = wish.outcome(text) else {
+    expect heading.contains("suggests no change")
+    return
   }
 
-  expect wishes.any(ally => ally.outcome(text) == outcome and has_rival(text, edges, wishes, ally))
-  true
+  (start, end) = whole_letters(text, wish, edges_of(text))
+  expect own[0].start == start and own[own.size - 1].end == end
+  expect own.all(spot => spot.replacement is none)
+
+  quoted = heading.split_text("«").map(part => "{part.cut_text("»").0}")[1..]
+  (original, replacement): (Str, Str) = if heading.contains("inserting") {
+    ("", quoted[0])
+  } else if heading.contains("deleting") {
+    (quoted[0], "")
+  } else {
+    (quoted[0], quoted[1])
+  }
+
+  expect original == text[start..end] and rewritten(text, start, end, replacement) == outcome
 }
 
 test "the rules hold for many small workshops" {
