@@ -17,7 +17,7 @@
 
 ## Other rules
 - A letter is a Unicode grapheme. A suggestion that's widened to whole letters still makes just the
-  change that was asked for, and one that leaves a loose accent takes in the letter before it.
+  change that was asked for, and one that would put a loose accent on a letter takes in both.
 - A quote matches however its accents and line ends are encoded. It only matches part of a letter if
   it matches whole letters nowhere. Offsets don't count a byte-order mark, which the copy keeps.
 - Suggestions are identical if they overlap and leave the story reading the same, however much each

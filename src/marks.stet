@@ -107,18 +107,32 @@ fn anchor(
   suggest(story, comment, "{selection.before}{typed}{selection.after}")
 }
 
-// A replacement that begins with a loose accent changes the letter before it, so it takes that in.
-fn suggest(story: Story, mark: Mark, replacement: Str) -> Mark {
-  if mark.span.start > 0 {
-    previous = story.passage(Span { start: mark.span.start - 1, end: mark.span.start })
-    joined = "{previous}{replacement}"
-    if unicode.first_graphemes(joined, 1) != previous {
-      span = Span { start: mark.span.start - 1, end: mark.span.end }
-      return Mark { ..mark, kind: :suggestion(joined), span, split_a_letter: true }
-    }
+// A loose accent after the passage would land on the replacement, and one at the start of the
+// replacement would land on the letter before it. The suggestion takes in what it would change so.
+fn suggest(story: Story, mark: Mark, typed: Str) -> Mark {
+  before = Span { start: max(mark.span.start - 1, 0), end: mark.span.start }
+  after = Span { start: mark.span.end, end: min(mark.span.end + 1, story.letter_count()) }
+  var span = mark.span, replacement = "{typed}"
+  if share_a_letter("{story.passage(before)}{replacement}", story.passage(after)) {
+    span = span.hull(after)
+    replacement.add(story.passage(after))
   }
 
-  Mark { ..mark, kind: :suggestion(replacement) }
+  if share_a_letter(story.passage(before), replacement) {
+    span = span.hull(before)
+    replacement.insert(0, story.passage(before))
+  }
+
+  Mark {
+    ..mark,
+    kind: :suggestion(replacement),
+    span,
+    split_a_letter: mark.split_a_letter or span != mark.span,
+  }
+}
+
+fn share_a_letter(left: Str, right: Str) -> Bool {
+  unicode.grapheme_start("{left}{right}", left.size) != left.size
 }
 
 // Returns none if the mark names no passage.

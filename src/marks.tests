@@ -44,6 +44,15 @@ test "a suggestion that splits a letter is widened, and still means the same" {
   }
 }
 
+test "a suggestion takes in a loose accent that would land on it" {
+  for (typed, start, replacement) in [("a", 4, "a\u{301}"), ("", 3, "e\u{301}")] {
+    file = `{"writer":"Ana","marks":[{"start":4,"end":5,"replace":"` + typed + `"}]}`
+    mark = read(Story("cafe\n\u{301}"), "f", file)[0]
+    expect mark.span == Span { start, end: 6 } and mark.split_a_letter
+    expect mark.kind == :suggestion(replacement)
+  }
+}
+
 test "a mark that can't be placed for sure is refused" {
   expect complaint(`"quote":"té"`) == "«té» isn't in the story"
   expect complaint(`"quote":"el"`) == `«el» appears 2 times, so say which with "occurrence"`

@@ -9,8 +9,21 @@ import ./merge
 import ./report
 import ./story { Story }
 
-const letters: List<Text> = ["a", "a", "e", "e\u{301}", "é", " ", "\r\n", "👍🏽"]
-const replacements: List<Text> = ["", "", "a", "e", "é", "e\u{301}", "aa"]
+const letters: List<Text> = [
+  "a",
+  "a",
+  "e",
+  "e\u{301}",
+  "é",
+  " ",
+  "\r\n",
+  "👍🏽",
+  "\u{301}",
+  "\r",
+  "\n",
+]
+
+const replacements: List<Text> = ["", "", "a", "e", "é", "e\u{301}", "aa", "\u{301}", "\r", "\n"]
 
 // Half of the workshops also have these, in the story and in all that the readers write.
 const signs: List<Text> =
@@ -73,7 +86,8 @@ fn draw_place(edit rng: random.Rng, text: Str) -> Place {
   (found, quote) = if whole.is_empty() {
     (stretches(text, offsets, each => each == selected), "{selected}")
   } else {
-    (whole, pick(edit rng, [selected, standard(selected), unicode.nfd(selected)]))
+    spellings: List<Text> = [selected, standard(selected), unicode.nfd(selected)]
+    (whole, pick(edit rng, spellings.filter(each => standard(each) == standard(selected))))
   }
 
   chosen = rng.below(found.size)
@@ -197,16 +211,16 @@ fn Wish.outcome(self, text: Str) -> Text? {
   if wanted == rewritten(text, 0, 0, "") { none } else { wanted }
 }
 
-// Returns the letters that a suggestion changes. An accent that it leaves loose changes the letter
-// before it too.
+// Returns the fewest letters around a suggestion that are whole both before and after it's made.
 fn whole_letters(text: Str, wish: Wish, edges: [Int]) -> (Int, Int) {
-  start = edges.last_where(edge => edge <= wish.place.start) else panic("0 is an edge")
-  end = edges.first_where(edge => edge >= wish.place.end) else panic("the end is an edge")
   typed = wish.replacement else panic("it's a suggestion")
-  (
-    unicode.grapheme_start("{text[..wish.place.start]}{typed}{text[wish.place.end..end]}", start),
-    end,
+  accepted = "{text[..wish.place.start]}{typed}{text[wish.place.end..]}"
+  new_edges = edges_of(accepted)
+  start = edges.last_where(edge => edge <= wish.place.start and new_edges.has(edge))
+  end = edges.first_where(
+    edge => edge >= wish.place.end and new_edges.has(edge + accepted.size - text.size)
   )
+  (start else panic("0 is an edge"), end else panic("the end is an edge"))
 }
 
 // A suggestion that changes something, the letters that it's on and the story that it asks for.
