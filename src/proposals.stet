@@ -12,7 +12,10 @@ pub data Proposal { span: Span, replacement: Text, marks: List<Size>, footprint:
 data Effect { at: Size, removed: Size, inserted: List<u8> }
 
 pub fn changes_nothing(story: Story, span: Span, replacement: Str) -> Bool {
-  standard_spelling(story.passage(span)) == standard_spelling(replacement)
+  claim result == (story.reading(span, replacement) == story.standard)
+
+  story.standard[story.standard_offset(span.start)..story.standard_offset(span.end)]
+    == standard_spelling(replacement)
 }
 
 // The proposal takes up all that each of its marks does.
@@ -83,7 +86,35 @@ fn Proposal.absorb(edit self, story: Story, later: Proposal) {
   @marks.extend(later.marks)
 }
 
+// The effect turns one text into the other, and keeps all that it can, at the start first.
+spec fn Effect.turns(self, before: [u8], after: [u8]) -> Bool {
+  kept = before.size - @at - @removed
+  kept >= 0
+    and after.size == @at + @inserted.size + kept
+    and (every i in 0..@at { before[i] == after[i] })
+    and (every i in 0..@inserted.size { @inserted[i] == after[@at + i] })
+    and (every i in 0..kept { before[before.size - 1 - i] == after[after.size - 1 - i] })
+    and (@at == min(before.size, after.size) or before[@at] != after[@at])
+    and (@removed == 0
+      or @inserted.is_empty()
+      or before[before.size - 1 - kept] != after[after.size - 1 - kept])
+}
+
+pub proof fn effects_tell_readings_apart(
+  before: [u8],
+  a: Effect,
+  after_a: [u8],
+  b: Effect,
+  after_b: [u8],
+) {
+  require a.turns(before, after_a), b.turns(before, after_b)
+  claim (a == b) == (after_a == after_b)
+}
+
 fn effect_of(story: Story, span: Span, typed: Str) -> Effect {
+  claim result.turns(story.standard, story.reading(span, typed))
+  claim if span.is_point() { result.removed == 0 }
+
   start = story.standard_offset(span.start)
   end = story.standard_offset(span.end)
   before = story.standard.bytes[start..]

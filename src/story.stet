@@ -12,6 +12,10 @@ pub type Story {
   // Where each letter starts, and then where the story ends.
   edges: List<Edge>,
 } where edges.size > 0
+  // The letters are in order, and are all of the text.
+  claim @edges[0].byte == 0 and @edges[@edges.size - 1].byte == @text.size
+  claim @edges[0].standard_byte == 0 and @edges[@edges.size - 1].standard_byte == @standard.size
+  claim are_in_order(@edges)
 
 // A place between two letters.
 data Edge {
@@ -22,14 +26,38 @@ data Edge {
   column: Size,
 }
 
+spec fn are_in_order(edges: [Edge]) -> Bool {
+  every j in 0..edges.size {
+    every i in 0..j {
+      edges[i].byte <= edges[j].byte and edges[i].standard_byte <= edges[j].standard_byte
+    }
+  }
+}
+
 // Keyboards spell "é" with one code point or two, and end a line with LF or CR LF. This gives one
 // spelling to texts that read the same.
-pub fn standard_spelling(text: Str) -> Text { unicode.nfc(text.replace("\r\n", "\n")) }
+pub fn standard_spelling(text: Str) -> Text {
+  claim result == spelled(text)
+
+  unicode.nfc(text.replace("\r\n", "\n"))
+}
+
+pub spec fn spelled(text: [u8]) -> [u8] {
+  opaque
+  unicode.nfc_spec(text.replace("\r\n", "\n"))
+}
 
 pub fn Story.new(text: Str) -> Story {
+  claim result.text == text
+
   var edge = Edge { byte: 0, standard_byte: 0, character: 0, line: 1, column: 1 }
-  var edges: List<Edge> = [edge], standard = ""
-  for letter in unicode.graphemes(text) {
+  var edges: List<Edge> = [edge], standard = "", letters = unicode.graphemes(text)
+  while not letters.rest.is_empty() {
+    invariant edges.size > 0 and edges[edges.size - 1] == edge and are_in_order(edges)
+    invariant edges[0].byte == 0 and edges[0].standard_byte == 0
+    invariant edge.byte + letters.rest.size == text.size and edge.standard_byte == standard.size
+
+    letter = letters.next() else panic("any text starts with a letter")
     is_visible = edge.byte > 0 or letter != byte_order_mark
     standard.add(standard_spelling(letter))
     edge.byte += letter.size
@@ -52,8 +80,35 @@ pub fn Story.letter_count(self) -> Size { @edges.size - 1 }
 
 pub fn Story.character_count(self) -> Size { @edges[@letter_count()].character }
 
+// Where a letter starts in `text`, and in `standard`.
+pub spec fn Story.byte_at(self, letter: Size) -> Int {
+  claim 0 <= result <= @text.size
+
+  @edges[min(letter, @edges.size - 1)].byte
+}
+
+pub spec fn Story.standard_byte_at(self, letter: Size) -> Int {
+  claim 0 <= result <= @standard.size
+
+  @edges[min(letter, @edges.size - 1)].standard_byte
+}
+
+// The author's text, byte for byte, with one passage replaced.
+pub spec fn Story.rewritten(self, span: Span, replacement: [u8]) -> [u8] {
+  @text.bytes[..@byte_at(span.start)] + replacement + @text.bytes[@byte_at(span.end)..]
+}
+
+// How that would read, which is the same for all ways of spelling it.
+pub spec fn Story.reading(self, span: Span, replacement: [u8]) -> [u8] {
+  @standard.bytes[..@standard_byte_at(span.start)]
+    + spelled(replacement)
+    + @standard.bytes[@standard_byte_at(span.end)..]
+}
+
 // Returns these letters exactly as the author wrote them.
 pub fn Story.passage(self, span: Span) -> Str {
+  claim result == @text.bytes[@byte_at(span.start)..@byte_at(span.end)]
+
   @text[@edges[span.start].byte..@edges[span.end].byte]
 }
 
