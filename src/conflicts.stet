@@ -18,7 +18,7 @@ pub fn Footprint.hull(self, other: Footprint) -> Footprint {
   Footprint { first: min(@first, other.first), last: max(@last, other.last) }
 }
 
-spec fn overlap(a: Footprint, b: Footprint) -> Bool { a.first <= b.last and b.first <= a.last }
+pub spec fn overlap(a: Footprint, b: Footprint) -> Bool { a.first <= b.last and b.first <= a.last }
 
 pub proof fn footprints_overlap_when_spans_clash(a: Span, b: Span) {
   claim overlap(Footprint.of(a), Footprint.of(b)) == a.clashes_with(b)

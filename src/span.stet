@@ -6,6 +6,8 @@ pub fn Span.is_point(self) -> Bool { @start == @end }
 
 pub spec fn Span.holds(self, other: Span) -> Bool { @start <= other.start and other.end <= @end }
 
+pub spec fn Span.has_letter(self, letter: Int) -> Bool { @start <= letter < @end }
+
 // Returns the smallest span that holds both.
 pub fn Span.hull(self, other: Span) -> Span {
   Span { start: min(@start, other.start), end: max(@end, other.end) }

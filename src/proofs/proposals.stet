@@ -1,0 +1,51 @@
+part of proposals
+
+// The proposal is one mark, as its reader wrote it.
+spec fn Proposal.is_just(self, marks: [Mark]) -> Bool {
+  @marks.size == 1
+    and @marks[0] < marks.size
+    and @span == marks[@marks[0]].span
+    and @footprint == Footprint.of(@span)
+    and marks[@marks[0]].kind is :suggestion(replacement)
+    and @replacement == replacement
+}
+
+// The effect turns one text into the other, and keeps all that it can, at the start first.
+spec fn Effect.turns(self, before: [u8], after: [u8]) -> Bool {
+  opaque
+  kept = before.size - @at - @removed
+  kept >= 0
+    and after.size == @at + @inserted.size + kept
+    and (every i in 0..@at { before[i] == after[i] })
+    and (every i in 0..@inserted.size { @inserted[i] == after[@at + i] })
+    and (every i in 0..kept { before[before.size - 1 - i] == after[after.size - 1 - i] })
+    and (@at == min(before.size, after.size) or before[@at] != after[@at])
+    and (@removed == 0
+      or @inserted.is_empty()
+      or before[before.size - 1 - kept] != after[after.size - 1 - kept])
+}
+
+proof fn effects_tell_readings_apart(
+  before: [u8],
+  a: Effect,
+  after_a: [u8],
+  b: Effect,
+  after_b: [u8],
+) {
+  about a.turns(before, after_a), b.turns(before, after_b)
+
+  require a.turns(before, after_a), b.turns(before, after_b)
+
+  claim (a == b) == (after_a == after_b)
+}
+
+proof fn removing_nothing_only_inserts(before: [u8], effect: Effect, after: [u8]) {
+  about effect.turns(before, after)
+
+  require effect.turns(before, after), effect.removed == 0
+
+  claim only_inserts(before, after)
+
+  prove after[..effect.at] == before[..effect.at]
+  prove after[after.size - before.size + effect.at..] == before[effect.at..]
+}

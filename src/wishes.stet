@@ -1,0 +1,26 @@
+// What a reader's suggestion asks for. These terms are only for claims, and say it without any of
+// the code that joins or settles suggestions.
+import ./marks { Mark }
+import ./span { Span }
+import ./story { Story }
+
+// How the story would read if this mark alone had its way.
+pub spec fn wish(story: Story, mark: Mark) -> [u8] {
+  opaque
+  if mark.kind is :suggestion(replacement) {
+    story.reading(mark.span, replacement)
+  } else {
+    story.standard.bytes
+  }
+}
+
+pub spec fn changes_something(story: Story, mark: Mark) -> Bool {
+  wish(story, mark) != story.standard
+}
+
+// Putting this text on this span gives the very bytes that the mark's reader asked for.
+pub spec fn carries_out(story: Story, span: Span, text: [u8], mark: Mark) -> Bool {
+  opaque
+  mark.kind is :suggestion(replacement)
+    and story.rewritten(span, text) == story.rewritten(mark.span, replacement)
+}
