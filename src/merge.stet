@@ -1,5 +1,8 @@
 // Decides what becomes of each mark, and where it goes in the one copy.
-import ./conflicts
+part proofs/merge
+
+import ./conflicts { Footprint }
+import ./fairness
 import ./layout { Piece }
 import ./marks { Mark }
 import ./proposals { Proposal }
@@ -25,23 +28,16 @@ pub data Merged { entries: List<Entry>, pieces: List<Piece>, changes: Map<Span, 
 // Returns the name by which the manuscript and the report know an entry, as in "#3 Ana".
 pub fn Merged.label(self, index: Size) -> Text { "#{index + 1} {@entries[index].mark.writer}" }
 
-spec fn has_no_favorite(entries: [Entry]) -> Bool {
-  every a in entries {
-    every b in entries {
-      if a.fate is :change and b.fate is :change and a.mark.span.clashes_with(b.mark.span) {
-        a.span == b.span
-      }
-    }
-  }
-}
-
 pub fn merge(story: Story, unsorted: [Mark]) -> Merged {
   // Each mark has one entry, as it was written, whose span holds all that the reader marked.
   claim is_permutation(result.entries.map(entry => entry.mark), unsorted)
   claim every entry in result.entries { entry.span.holds(entry.mark.span) }
 
+  // Rivals all become comments, and a suggestion that has no rival stands.
+  claim fairness.are_fair(story, result.entries)
+
   // Two suggestions that clash only both stand if they're one and the same change.
-  claim has_no_favorite(result.entries)
+  claim changes_are_apart(result.entries)
 
   // The pieces are the whole story, once, and each entry is on just those that make up its span.
   claim layout.tiles(result.pieces.map(piece => piece.span), story.letter_count())
@@ -65,6 +61,16 @@ pub fn merge(story: Story, unsorted: [Mark]) -> Merged {
   Merged { entries, pieces, changes }
 }
 
+spec fn changes_are_apart(entries: [Entry]) -> Bool {
+  every a in entries {
+    every b in entries {
+      if a.fate is :change and b.fate is :change and a.mark.span.clashes_with(b.mark.span) {
+        a.span == b.span
+      }
+    }
+  }
+}
+
 spec fn are_entries_for(entries: [Entry], marks: [Mark]) -> Bool {
   entries.size == marks.size and every i in 0..marks.size {
     entries[i].mark == marks[i] and entries[i].span.holds(marks[i].span)
@@ -73,27 +79,22 @@ spec fn are_entries_for(entries: [Entry], marks: [Mark]) -> Bool {
 
 // Gives each mark its fate, and returns the changes that stand, in order.
 fn settle_all(story: Story, marks: [Mark]) -> (List<Entry>, Map<Span, Text>) {
-  claim are_entries_for(result.0, marks), has_no_favorite(result.0)
+  claim are_entries_for(result.0, marks),
+    changes_are_apart(result.0),
+    fairness.are_fair(story, result.0)
 
   var entries = marks.map(mark => Entry { mark, fate: fate_unless_proposed(mark), span: mark.span })
   proposed = proposals.collect(story, marks)
   conflict_numbers = conflicts.find(proposed.map(proposal => proposal.footprint))
   var changes = Map<Span, Text>()
   for index, proposal in proposed {
-    invariant every i in 0..entries.size {
-      if entries[i].fate is :change {
-        any p in 0..index {
-          conflict_numbers[p] is none
-            and proposed[p].marks.has(i)
-            and entries[i].span == proposed[p].span
-        }
-      }
-    }
+    invariant are_settled(entries, marks, proposed, conflict_numbers, index)
 
     settle(edit entries, proposal, conflict_numbers[index])
     if conflict_numbers[index] is none { changes[proposal.span] = proposal.replacement }
   }
 
+  proof settling_is_fair(story, entries, marks, proposed, conflict_numbers)
   (entries, changes)
 }
 
@@ -105,15 +106,17 @@ fn fate_unless_proposed(mark: Mark) -> Fate {
 }
 
 fn settle(edit entries: List<Entry>, proposal: Proposal, conflict: Int?) {
+  proved require every i in proposal.marks {
+    i < entries.size and entries[i].same_as is none and entries[i].span == entries[i].mark.span
+  }
+
   claim entries.size == (old entries).size
   claim every i in 0..entries.size {
-    entries[i].mark == (old entries)[i].mark
-      and if proposal.marks.has(i) and conflict is none {
-        entries[i].span == proposal.span
-      } else {
-        entries[i].span == (old entries)[i].span
-          and (if entries[i].fate is :change { (old entries)[i].fate is :change })
-      }
+    if proposal.marks.has(i) {
+      entries[i].mark == (old entries)[i].mark and is_settled(entries[i], i, proposal, conflict)
+    } else {
+      entries[i] == (old entries)[i]
+    }
   }
 
   first = proposal.marks.min() else panic("a proposal comes from a mark")

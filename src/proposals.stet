@@ -28,22 +28,10 @@ pub fn collect(story: Story, marks: [Mark]) -> List<Proposal> {
   claim are_sound(result, story, marks)
 
   // Each suggestion that changes something is in exactly one.
-  claim every index in 0..marks.size {
-    if changes_something(story, marks[index]) {
-      any each in result { each.marks.has(index) }
-    }
-  }
-
-  claim share_no_mark(result)
+  claim leave_none_out(result, story, marks), share_no_mark(result)
 
   // None that should be joined are left apart, to become each other's rivals.
-  claim every j in 0..result.size {
-    every i in 0..j {
-      if overlap(result[i].footprint, result[j].footprint) {
-        result[i].wish(story, marks) != result[j].wish(story, marks)
-      }
-    }
-  }
+  claim differ_where_they_overlap(result, story, marks)
 
   claim every j in 0..result.size {
     every i in 0..j { result[i].footprint.first <= result[j].footprint.first }
@@ -306,6 +294,24 @@ pub spec fn share_no_mark(proposals: [Proposal]) -> Bool {
   every j in 0..proposals.size {
     every i in 0..j {
       every index in proposals[i].marks { not proposals[j].marks.has(index) }
+    }
+  }
+}
+
+pub spec fn leave_none_out(proposals: [Proposal], story: Story, marks: [Mark]) -> Bool {
+  every index in 0..marks.size {
+    if changes_something(story, marks[index]) {
+      any each in proposals { each.marks.has(index) }
+    }
+  }
+}
+
+pub spec fn differ_where_they_overlap(proposals: [Proposal], story: Story, marks: [Mark]) -> Bool {
+  every j in 0..proposals.size {
+    every i in 0..j {
+      if overlap(proposals[i].footprint, proposals[j].footprint) {
+        proposals[i].wish(story, marks) != proposals[j].wish(story, marks)
+      }
     }
   }
 }
