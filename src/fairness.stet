@@ -6,6 +6,7 @@ import ./story { Story }
 import ./wishes { changes_something, wish }
 
 pub spec fn are_fair(story: Story, entries: [Entry]) -> Bool {
+  opaque
   fates_fit_marks(story, entries)
     and has_no_favorite(story, entries)
     and demotes_only_rivals(story, entries)

@@ -28,12 +28,28 @@ pub spec fn respect(spans: [Span], anchors: [Span]) -> Bool {
   }
 }
 
+pub spec fn is_edge_of_any(anchors: [Span], at: Int) -> Bool {
+  any anchor in anchors { anchor.start == at or anchor.end == at }
+}
+
+// The story is only cut where an anchor starts or ends, and has only the points that are anchors.
+pub spec fn have_no_needless_cut(spans: [Span], anchors: [Span]) -> Bool {
+  every span in spans {
+    if span.is_point() {
+      anchors.has(span)
+    } else {
+      span.start == 0 or is_edge_of_any(anchors, span.start)
+    }
+  }
+}
+
 // Returns the whole story as pieces, in order, cut only where an anchor starts or ends.
 pub fn divide(letter_count: Size, anchors: [Span]) -> List<Piece> {
   require anchors.all(anchor => anchor.end <= letter_count)
   claim tiles(result.map(piece => piece.span), letter_count)
   claim are_separate(result.map(piece => piece.span))
   claim respect(result.map(piece => piece.span), anchors)
+  claim have_no_needless_cut(result.map(piece => piece.span), anchors)
   claim every piece in result {
     every i in 0..anchors.size { piece.anchors.has(i) == anchors[i].covers(piece.span) }
   }
@@ -61,6 +77,7 @@ pub fn divide(letter_count: Size, anchors: [Span]) -> List<Piece> {
 
 fn cut(letter_count: Size, anchors: [Span]) -> List<Span> {
   claim tiles(result, letter_count), are_separate(result), respect(result, anchors)
+  claim have_no_needless_cut(result, anchors)
 
   var is_edge = List.filled(letter_count + 1, false)
   var has_point = List.filled(letter_count + 1, false)
@@ -74,6 +91,13 @@ fn cut(letter_count: Size, anchors: [Span]) -> List<Span> {
         and is_edge[done.start]
         and is_edge[done.end]
         and (if done.is_point() { has_point[done.start] })
+    }
+
+    invariant every at in 0..letter_count + 1 {
+      (if is_edge[at] { at == letter_count or is_edge_of_any(anchors, at) })
+        and (if has_point[at] {
+          any each in anchors { each.start == at and each.end == at }
+        })
     }
 
     is_edge[anchor.start] = true
@@ -93,6 +117,8 @@ fn cut(letter_count: Size, anchors: [Span]) -> List<Span> {
       if anchor.is_point() and anchor.start < at { spans.has(anchor) }
     }
 
+    invariant have_no_needless_cut(spans, anchors) and (start == 0 or is_edge[start])
+
     if not is_edge[at] { continue }
     if start < at { spans.push(Span { start, end: at }) }
     if has_point[at] { spans.push(Span { start: at, end: at }) }
@@ -100,4 +126,26 @@ fn cut(letter_count: Size, anchors: [Span]) -> List<Span> {
   }
 
   spans
+}
+
+proof fn a_letter_is_in_a_piece(spans: [Span], end: Int, letter: Int) {
+  require tiles(spans, end), 0 <= letter < end
+  claim any span in spans { span.has_letter(letter) }
+
+  if letter < spans[spans.size - 1].start {
+    a_letter_is_in_a_piece(spans[..spans.size - 1], spans[spans.size - 1].start, letter)
+  }
+}
+
+// An anchor that no other starts or ends inside is one whole piece.
+pub proof fn is_left_whole(spans: [Span], end: Int, anchors: [Span], anchor: Span) {
+  require tiles(spans, end), respect(spans, anchors), have_no_needless_cut(spans, anchors)
+  require anchors.has(anchor), anchor.end <= end
+  require every other in anchors {
+    not anchor.surrounds(other.start) and not anchor.surrounds(other.end)
+  }
+
+  claim spans.has(anchor)
+
+  if not anchor.is_point() { a_letter_is_in_a_piece(spans, end, anchor.end - 1) }
 }

@@ -8,6 +8,7 @@ import ./marks { Mark }
 import ./proposals { Proposal }
 import ./span { Span }
 import ./story { Story }
+import ./wishes { carries_out }
 
 pub type Fate =
   | comment
@@ -39,6 +40,15 @@ pub fn merge(story: Story, unsorted: [Mark]) -> Merged {
   // Two suggestions that clash only both stand if they're one and the same change.
   claim changes_are_apart(result.entries)
 
+  // The changes are just the suggestions that stand, as their readers asked, each on one piece.
+  claim are_changes_for(result.changes, story, result.entries)
+  claim every span, _ in result.changes { result.pieces.map(piece => piece.span).has(span) }
+
+  // Any other mark is widened only to take in a change that it starts or ends inside.
+  claim every entry in result.entries {
+    entry.fate is :change or is_fitted(entry, result.changes.keys())
+  }
+
   // The pieces are the whole story, once, and each entry is on just those that make up its span.
   claim layout.tiles(result.pieces.map(piece => piece.span), story.letter_count())
   claim layout.are_separate(result.pieces.map(piece => piece.span))
@@ -57,8 +67,56 @@ pub fn merge(story: Story, unsorted: [Mark]) -> Merged {
   changed = changes.keys()
   entries = settled.map(entry => Entry { ..entry, span: widen(entry.span, changed) })
   prove entries.map(entry => entry.mark) == marks
+  proof widening_keeps_fates(story, settled, entries, changes)
   pieces = layout.divide(story.letter_count(), entries.map(entry => entry.span))
+  prove every span, _ in changes { pieces.map(piece => piece.span).has(span) } by {
+    layout.is_left_whole(
+      pieces.map(piece => piece.span),
+      story.letter_count(),
+      entries.map(entry => entry.span),
+      span,
+    )
+  }
+
   Merged { entries, pieces, changes }
+}
+
+// A change's text is byte for byte what one of its readers asked for, and all of them are joined,
+// so it reads as each of them asked. It takes up no letter that none of them marked.
+spec fn are_changes_for(changes: Map<Span, Text>, story: Story, entries: [Entry]) -> Bool {
+  opaque
+  (every span, text in changes {
+    any entry in entries {
+      entry.fate is :change and entry.span == span and carries_out(story, span, text, entry.mark)
+    }
+  })
+    and every i, entry in entries {
+      if entry.fate is :change {
+        changes.has(entry.span)
+          and (every j, other in entries {
+            fairness.are_joined(entries, i, j)
+              == (other.fate is :change and other.span == entry.span)
+          })
+          and every letter in entry.span.start..entry.span.end {
+            fairness.has_marked(entries, i, letter)
+          }
+      }
+    }
+}
+
+spec fn is_fitted(entry: Entry, changes: [Span]) -> Bool {
+  is_widened(entry.span, entry.mark.span, changes)
+}
+
+spec fn is_widened(span: Span, marked: Span, changes: [Span]) -> Bool {
+  (span.start == marked.start or any change in changes {
+    change.surrounds(marked.start) and span.start == change.start
+  })
+    and (span.end == marked.end
+      or any change in changes { change.surrounds(marked.end) and span.end == change.end })
+    and every change in changes {
+      not change.surrounds(span.start) and not change.surrounds(span.end)
+    }
 }
 
 spec fn changes_are_apart(entries: [Entry]) -> Bool {
@@ -82,6 +140,10 @@ fn settle_all(story: Story, marks: [Mark]) -> (List<Entry>, Map<Span, Text>) {
   claim are_entries_for(result.0, marks),
     changes_are_apart(result.0),
     fairness.are_fair(story, result.0)
+  claim are_changes_for(result.1, story, result.0), layout.are_separate(result.1.keys())
+  claim every entry in result.0 {
+    if entry.fate is :change { result.1.has(entry.span) } else { entry.span == entry.mark.span }
+  }
 
   var entries = marks.map(mark => Entry { mark, fate: fate_unless_proposed(mark), span: mark.span })
   proposed = proposals.collect(story, marks)
@@ -89,12 +151,15 @@ fn settle_all(story: Story, marks: [Mark]) -> (List<Entry>, Map<Span, Text>) {
   var changes = Map<Span, Text>()
   for index, proposal in proposed {
     invariant are_settled(entries, marks, proposed, conflict_numbers, index)
+    invariant are_standing(changes, proposed, conflict_numbers, index)
+    invariant layout.are_separate(changes.keys())
 
     settle(edit entries, proposal, conflict_numbers[index])
     if conflict_numbers[index] is none { changes[proposal.span] = proposal.replacement }
   }
 
   proof settling_is_fair(story, entries, marks, proposed, conflict_numbers)
+  proof changes_are_those_that_stand(story, entries, marks, proposed, conflict_numbers, changes)
   (entries, changes)
 }
 
@@ -133,8 +198,9 @@ fn settle(edit entries: List<Entry>, proposal: Proposal, conflict: Int?) {
 }
 
 // Half a change can't be accepted, so an anchor that starts or ends inside one takes in all of it.
-// The changes are in order, and don't overlap.
 fn widen(anchor: Span, changes: [Span]) -> Span {
+  claim if layout.are_separate(changes) { is_widened(result, anchor, changes) }
+
   Span {
     start: change_around(anchor.start, changes)?.start else anchor.start,
     end: change_around(anchor.end, changes)?.end else anchor.end,

@@ -8,6 +8,9 @@ pub spec fn Span.holds(self, other: Span) -> Bool { @start <= other.start and ot
 
 pub spec fn Span.has_letter(self, letter: Int) -> Bool { @start <= letter < @end }
 
+// The point has letters of the span on both sides.
+pub spec fn Span.surrounds(self, point: Int) -> Bool { @start < point < @end }
+
 // Returns the smallest span that holds both.
 pub fn Span.hull(self, other: Span) -> Span {
   Span { start: min(@start, other.start), end: max(@end, other.end) }

@@ -141,3 +141,69 @@ proof fn snug_is_all_marked(entries: [Entry], marks: [Mark], proposal: Proposal)
   require are_entries_for(entries, marks), proposal.is_snug(marks), is_group(entries, proposal)
   claim is_all_marked(entries, proposal)
 }
+
+// The changes are those of the first `done` proposals that are in no conflict.
+spec fn are_standing(
+  changes: Map<Span, Text>,
+  proposed: [Proposal],
+  numbers: [Int?],
+  done: Int,
+) -> Bool {
+  done <= proposed.size
+    and numbers.size == proposed.size
+    and (every p in 0..done {
+      if numbers[p] is none { changes.has(proposed[p].span) }
+    })
+    and every span, text in changes {
+      any p in 0..done {
+        numbers[p] is none and proposed[p].span == span and proposed[p].replacement == text
+      }
+    }
+}
+
+proof fn changes_are_those_that_stand(
+  story: Story,
+  entries: [Entry],
+  marks: [Mark],
+  proposed: [Proposal],
+  numbers: [Int?],
+  changes: Map<Span, Text>,
+) {
+  require come_from(story, entries, marks, proposed, numbers)
+  require are_standing(changes, proposed, numbers, proposed.size)
+  claim are_changes_for(changes, story, entries)
+
+  prove are_entries_for(entries, marks)
+  prove every proposal in proposed { is_group(entries, proposal) }
+  prove every proposal in proposed { is_all_marked(entries, proposal) } by {
+    snug_is_all_marked(entries, marks, proposal)
+  }
+}
+
+proof fn widening_keeps_fates(
+  story: Story,
+  before: [Entry],
+  after: [Entry],
+  changes: Map<Span, Text>,
+) {
+  require after.size == before.size,
+    every i, entry in before {
+      after[i].mark == entry.mark
+        and after[i].fate == entry.fate
+        and after[i].same_as == entry.same_as
+        and (if entry.fate is :change { after[i].span == entry.span })
+    }
+
+  require fairness.are_fair(story, before), are_changes_for(changes, story, before)
+  claim fairness.are_fair(story, after), are_changes_for(changes, story, after)
+
+  prove every i in 0..after.size {
+    if fairness.has_rival(story, before, i) { fairness.has_rival(story, after, i) }
+  }
+
+  prove every i in 0..after.size {
+    every letter: Size {
+      if fairness.has_marked(before, i, letter) { fairness.has_marked(after, i, letter) }
+    }
+  }
+}
