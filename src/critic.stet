@@ -2,6 +2,7 @@
 //
 // The format has no escapes. So where the story's own text looks like markup, it's written in parts
 // that each look like none, which any editor puts back together unchanged.
+import ./markup { closer_of, followed_by, opens, resolved }
 
 table Tag      | opener: Str | closer: Str {
   insertion    | "\{++"      | "++}"
@@ -14,6 +15,9 @@ table Tag      | opener: Str | closer: Str {
 const arrow = "~>"
 
 fn opened_tag(rest: [u8]) -> Tag? {
+  claim (result is not none) == opens(rest)
+  claim if result is some(tag) { tag.opener == rest[..3] and tag.closer == closer_of(rest[1]) }
+
   if rest.first() != '{' { return none }
   Tag.all.first_where(tag => rest.starts_with(tag.opener))
 }
@@ -73,8 +77,17 @@ Malformed is Shown {
 
 // Returns the text with every suggestion rejected, and with no highlights or comments.
 pub fn reject_all(marked: Str) -> Text {
+  claim if resolved(marked, :reject) is some(wanted) {
+    succeeds and result == wanted
+  } else {
+    fails
+  }
+
   var text = "", rest = marked
   while rest.find('{') is some(brace) {
+    invariant resolved(marked, :reject) == followed_by(text, resolved(rest, :reject))
+
+    proof markup.skips_to(rest, brace, :reject)
     tag = opened_tag(rest.bytes[brace..]) else {
       text.add(rest[..brace + 1])
       rest = rest[brace + 1..]
@@ -98,6 +111,7 @@ pub fn reject_all(marked: Str) -> Text {
     rest = after
   }
 
+  proof markup.skips_to(rest, rest.size, :reject)
   text + rest
 }
 
