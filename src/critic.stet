@@ -2,7 +2,9 @@
 //
 // The format has no escapes. So where the story's own text looks like markup, it's written in parts
 // that each look like none, which any editor puts back together unchanged.
-import ./markup { closer_of, followed_by, opens, resolved }
+part proofs/critic
+
+import ./markup { closer_of, followed_by, is_braced, is_sign_at, opens, reads_as, resolved }
 
 table Tag      | opener: Str | closer: Str {
   insertion    | "\{++"      | "++}"
@@ -23,15 +25,29 @@ fn opened_tag(rest: [u8]) -> Tag? {
 }
 
 fn starts_with_sign(rest: [u8]) -> Bool {
+  claim result == is_sign_at(rest, 0)
+
   rest.starts_with(arrow)
     or Tag.all.any(tag => rest.starts_with(tag.opener) or rest.starts_with(tag.closer))
 }
 
+// Outside a tag, only an opener means anything.
+type Signs = openers | all_signs
+
 // Cuts the text after the first character of each sign.
-fn parts(text: Str, is_sign: fn([u8]) -> Bool) -> List<Str> {
+fn parts(text: Str, signs: Signs) -> List<Str> {
+  claim glued(result) == text
+  claim every part in result { is_free_of(signs, part) }
+
   var found = List<Str>(), start = 0
   for at in 0..text.size {
-    if is_sign(text.bytes[at..]) {
+    invariant 0 <= start <= at and glued(found) == text.bytes[..start]
+    invariant every part in found { is_free_of(signs, part) }
+    invariant every passed in start..at { not is_one_at(signs, text, passed) }
+
+    rest = text.bytes[at..]
+    is_sign = if signs is :openers { opened_tag(rest) is not none } else { starts_with_sign(rest) }
+    if is_sign {
       found.push(text[start..at + 1])
       start = at + 1
     }
@@ -42,30 +58,100 @@ fn parts(text: Str, is_sign: fn([u8]) -> Bool) -> List<Str> {
 }
 
 // Returns true if a highlight or a change that holds this text has to be written in parts.
-pub fn has_sign(text: Str) -> Bool { parts(text, starts_with_sign).size > 1 }
+pub fn has_sign(text: Str) -> Bool {
+  claim result == not is_free_of(:all_signs, text)
+
+  for at in 0..text.size {
+    invariant every passed in 0..at { not is_sign_at(text, passed) }
+
+    if starts_with_sign(text.bytes[at..]) { return true }
+  }
+
+  false
+}
 
 fn tagged(tag: Tag, text: Str) -> Text {
-  parts(text, starts_with_sign).map(part => "{tag.opener}{part}{tag.closer}").join("")
+  proved require tag is :insertion | :deletion | :highlight
+  claim is_braced(result)
+  claim reads_as(
+    result,
+    if tag is :insertion { "" } else { text },
+    if tag is :deletion { "" } else { text },
+  )
+
+  var marked = ""
+  each_part = parts(text, :all_signs)
+  for done, part in each_part {
+    invariant is_braced(marked)
+    invariant reads_as(
+      marked,
+      if tag is :insertion { "".bytes } else { glued(each_part[..done]) },
+      if tag is :deletion { "".bytes } else { glued(each_part[..done]) },
+    )
+
+    proof a_tag_reads_back(tag, part)
+    proof markup.joins(marked, tag.opener.bytes + part.bytes + tag.closer.bytes)
+    marked.add("{tag.opener}{part}{tag.closer}")
+  }
+
+  marked
 }
 
 pub fn plain(text: Str) -> Text {
-  parts(text, rest => opened_tag(rest) is not none).join(comment(""))
+  claim reads_as(result, text, text)
+
+  var marked = ""
+  each_part = parts(text, :openers)
+  for done, part in each_part {
+    invariant reads_as(marked, glued(each_part[..done]), glued(each_part[..done]))
+    invariant done > 0 or marked.is_empty()
+
+    if done > 0 {
+      proof markup.joins(marked, comment(""))
+      marked.add(comment(""))
+    }
+
+    proof markup.plain_text_is_kept(part, [], :reject)
+    proof markup.plain_text_is_kept(part, [], :accept)
+    proof markup.joins(marked, part)
+    marked.add(part)
+  }
+
+  marked
 }
 
-pub fn highlight(text: Str) -> Text { tagged(:highlight, text) }
+pub fn highlight(text: Str) -> Text {
+  claim is_braced(result), reads_as(result, text, text)
+
+  tagged(:highlight, text)
+}
 
 pub fn change(original: Str, replacement: Str) -> Text {
+  claim is_braced(result), reads_as(result, original, replacement)
+
   if [original, replacement].any(text => text.is_empty() or has_sign(text)) {
+    proof markup.joins(tagged(:deletion, original), tagged(:insertion, replacement))
     return tagged(:deletion, original) + tagged(:insertion, replacement)
   }
 
+  proof a_substitution_reads_back(original, replacement)
   "{Tag.substitution.opener}{original}{arrow}{replacement}{Tag.substitution.closer}"
 }
 
 // A comment in parts would read as a thread, so its signs are broken by a backslash, which Markdown
 // doesn't show.
 pub fn comment(text: Str) -> Text {
-  escaped = parts(text, starts_with_sign).join("\\")
+  claim is_braced(result), not result.is_empty(), reads_as(result, "", "")
+
+  var escaped = ""
+  for done, part in parts(text, :all_signs) {
+    invariant is_free_of(:all_signs, escaped) and (done > 0 or escaped.is_empty())
+
+    if done > 0 { escaped.add("\\") }
+    escaped.add(part)
+  }
+
+  proof a_tag_reads_back(:comment, escaped)
   "{Tag.comment.opener}{escaped}{Tag.comment.closer}"
 }
 

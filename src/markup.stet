@@ -14,6 +14,20 @@ pub spec fn closer_of(sign: u8) -> [u8] {
   if sign == '>' { ['<', '<', '}'] } else { [sign, sign, '}'] }
 }
 
+// An opener, a closer or an arrow starts here.
+pub spec fn is_sign_at(text: [u8], at: Int) -> Bool {
+  0 <= at
+    and ((at + 2 <= text.size and text[at] == '~' and text[at + 1] == '>')
+      or (at + 3 <= text.size
+        and text[at] == '{'
+        and text[at + 1] == text[at + 2]
+        and text[at + 1] is '+' | '-' | '~' | '=' | '>')
+      or (at + 3 <= text.size
+        and text[at + 2] == '}'
+        and text[at] == text[at + 1]
+        and text[at] is '+' | '-' | '~' | '=' | '<'))
+}
+
 // What's left of one tag, or none if it's a substitution with no arrow.
 pub spec fn kept(sign: u8, inside: [u8], verdict: Verdict) -> [u8]? {
   match sign {
@@ -84,12 +98,29 @@ pub proof fn a_tag_is_read_whole(sign: u8, inside: [u8], verdict: Verdict) {
   prove marked[3..3 + inside.size] == inside
 }
 
+// So it meets any other text safely, on both sides.
+pub spec fn is_braced(marked: [u8]) -> Bool {
+  marked.is_empty() or (marked[0] == '{' and marked[marked.size - 1] == '}')
+}
+
 // No opener can form where these two meet.
 pub spec fn meet_safely(left: [u8], right: [u8]) -> Bool {
   left.is_empty() or right.is_empty() or left[left.size - 1] == '}' or right[0] == '{'
 }
 
-pub proof fn joined_markup_resolves_in_turn(left: [u8], right: [u8], verdict: Verdict) {
+pub proof fn joins(left: [u8], right: [u8]) {
+  require meet_safely(left, right)
+  claim every verdict: Verdict {
+    if resolved(left, verdict) is some(head) and resolved(right, verdict) is some(tail) {
+      resolved(left + right, verdict) == head + tail
+    }
+  }
+
+  joined_markup_resolves_in_turn(left, right, :reject)
+  joined_markup_resolves_in_turn(left, right, :accept)
+}
+
+proof fn joined_markup_resolves_in_turn(left: [u8], right: [u8], verdict: Verdict) {
   require meet_safely(left, right)
   claim if resolved(left, verdict) is some(head) and resolved(right, verdict) is some(tail) {
     resolved(left + right, verdict) == head + tail

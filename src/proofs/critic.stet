@@ -1,0 +1,57 @@
+part of critic
+
+spec fn glued(texts: [Str]) -> [u8] {
+  if texts.is_empty() { [] } else { glued(texts[..texts.size - 1]) + texts[texts.size - 1].bytes }
+}
+
+spec fn is_one_at(signs: Signs, text: [u8], at: Int) -> Bool {
+  if signs is :openers { 0 <= at <= text.size and opens(text[at..]) } else { is_sign_at(text, at) }
+}
+
+spec fn is_free_of(signs: Signs, text: [u8]) -> Bool {
+  every at in 0..text.size { not is_one_at(signs, text, at) }
+}
+
+proof fn a_tag_reads_back(tag: Tag, inside: [u8]) {
+  require tag is not :substitution, is_free_of(:all_signs, inside)
+  claim reads_as(
+    tag.opener.bytes + inside + tag.closer.bytes,
+    if tag is :deletion | :highlight { inside } else { [] },
+    if tag is :insertion | :highlight { inside } else { [] },
+  )
+
+  spec sign = tag.opener.bytes[1]
+  prove tag.opener.bytes == ['{', sign, sign] and tag.closer.bytes == closer_of(sign)
+  prove every at in 0..inside.size + 1 { not appears_at(inside, closer_of(sign), at) } by {
+    prove not is_sign_at(inside, at)
+  }
+
+  markup.a_tag_is_read_whole(sign, inside, :reject)
+  markup.a_tag_is_read_whole(sign, inside, :accept)
+}
+
+proof fn a_substitution_reads_back(original: [u8], replacement: [u8]) {
+  require is_free_of(:all_signs, original), is_free_of(:all_signs, replacement)
+  claim reads_as(
+    `{~~`.bytes + original + "~>".bytes + replacement + "~~}".bytes,
+    original,
+    replacement,
+  )
+
+  spec inside = original + "~>".bytes + replacement
+  prove every at in 0..inside.size + 1 { not appears_at(inside, closer_of('~'), at) } by {
+    prove not is_sign_at(original, at) and not is_sign_at(replacement, at - original.size - 2)
+  }
+
+  prove appears_at(inside, "~>", original.size)
+  prove every at in 0..original.size { not appears_at(inside, "~>", at) } by {
+    prove not is_sign_at(original, at)
+  }
+
+  prove inside.find_bytes("~>") == original.size
+  prove inside[..original.size] == original and inside[original.size + 2..] == replacement
+  prove `{~~`.bytes + original + "~>".bytes + replacement + "~~}".bytes
+    == ['{', '~', '~'] + inside + closer_of('~')
+  markup.a_tag_is_read_whole('~', inside, :reject)
+  markup.a_tag_is_read_whole('~', inside, :accept)
+}
