@@ -43,6 +43,13 @@ pub spec fn have_no_needless_cut(spans: [Span], anchors: [Span]) -> Bool {
   }
 }
 
+// Of two pieces in a row, at least one is marked.
+pub spec fn keep_plain_text_whole(pieces: [Piece]) -> Bool {
+  every p in 1..pieces.size {
+    not pieces[p - 1].anchors.is_empty() or not pieces[p].anchors.is_empty()
+  }
+}
+
 // Returns the whole story as pieces, in order, cut only where an anchor starts or ends.
 pub fn divide(letter_count: Size, anchors: [Span]) -> List<Piece> {
   require anchors.all(anchor => anchor.end <= letter_count)
@@ -50,6 +57,7 @@ pub fn divide(letter_count: Size, anchors: [Span]) -> List<Piece> {
   claim are_separate(result.map(piece => piece.span))
   claim respect(result.map(piece => piece.span), anchors)
   claim have_no_needless_cut(result.map(piece => piece.span), anchors)
+  claim keep_plain_text_whole(result)
   claim every piece in result {
     every i in 0..anchors.size { piece.anchors.has(i) == anchors[i].covers(piece.span) }
   }
@@ -70,6 +78,12 @@ pub fn divide(letter_count: Size, anchors: [Span]) -> List<Piece> {
       if anchor.covers(spans[at]) { pieces[at].anchors.push(index) }
       at += 1
     }
+  }
+
+  prove every p in 1..spans.size {
+    any anchor in anchors { anchor.covers(spans[p - 1]) or anchor.covers(spans[p]) }
+  } by {
+    a_cut_is_beside_its_anchor(spans, letter_count, anchors, p)
   }
 
   pieces
@@ -148,4 +162,13 @@ pub proof fn is_left_whole(spans: [Span], end: Int, anchors: [Span], anchor: Spa
   claim spans.has(anchor)
 
   if not anchor.is_point() { a_letter_is_in_a_piece(spans, end, anchor.end - 1) }
+}
+
+proof fn a_cut_is_beside_its_anchor(spans: [Span], end: Int, anchors: [Span], p: Int) {
+  require tiles(spans, end),
+    are_separate(spans),
+    respect(spans, anchors),
+    have_no_needless_cut(spans, anchors)
+  require 1 <= p < spans.size
+  claim any anchor in anchors { anchor.covers(spans[p - 1]) or anchor.covers(spans[p]) }
 }

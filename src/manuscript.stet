@@ -2,24 +2,72 @@
 import ./critic
 import ./layout { Piece }
 import ./marks { Reply }
+import ./markup { is_braced, reads_as }
 import ./merge { Entry, Merged }
+import ./span { Span }
 import ./story { Story }
 
 pub fn write(story: Story, merged: Merged) -> Text {
+  proved require layout.tiles(merged.pieces.map(piece => piece.span), story.letter_count())
+  proved require layout.keep_plain_text_whole(merged.pieces)
+
+  // Rejecting every suggestion gives back the story, and accepting them makes just the changes.
   claim critic.reject_all(result) == story.text
+  claim reads_as(result, story.text, changed(story, merged.changes, merged.pieces))
 
   var manuscript = ""
-  for piece in merged.pieces {
-    manuscript.add(marked_passage(story, merged, piece))
-    for comment in comments_on(story, merged, piece) { manuscript.add(critic.comment(comment)) }
-  }
+  for done, piece in merged.pieces {
+    invariant reads_as(
+      manuscript,
+      story.text.bytes[
+        ..if done == 0 { 0 } else { story.byte_at(merged.pieces[done - 1].span.end) }
+      ],
+      changed(story, merged.changes, merged.pieces[..done]),
+    )
+    invariant manuscript.is_empty()
+      or manuscript.ends_with("}")
+      or (done > 0 and merged.pieces[done - 1].anchors.is_empty())
 
-  rejected = critic.reject_all(manuscript) catch _ { panic("the copy's markup is malformed") }
-  if rejected != story.text {
-    panic("rejecting the suggestions wouldn't give back the story")
+    marked = marked_piece(story, merged, piece)
+    proof markup.joins(manuscript, marked)
+    manuscript.add(marked)
   }
 
   manuscript
+}
+
+spec fn original(story: Story, span: Span) -> [u8] {
+  story.text.bytes[story.byte_at(span.start)..story.byte_at(span.end)]
+}
+
+spec fn accepted(story: Story, changes: Map<Span, Text>, span: Span) -> [u8] {
+  if changes.get(span) is some(replacement) { replacement.bytes } else { original(story, span) }
+}
+
+spec fn changed(story: Story, changes: Map<Span, Text>, pieces: [Piece]) -> [u8] {
+  pieces.flat_map(piece => accepted(story, changes, piece.span))
+}
+
+fn marked_piece(story: Story, merged: Merged, piece: Piece) -> Text {
+  claim reads_as(result, original(story, piece.span), accepted(story, merged.changes, piece.span))
+  claim piece.anchors.is_empty() or (is_braced(result) and not result.is_empty())
+
+  var marked = marked_passage(story, merged, piece)
+  for done, comment in comments_on(story, merged, piece) {
+    invariant reads_as(
+      marked,
+      original(story, piece.span),
+      accepted(story, merged.changes, piece.span),
+    )
+    invariant (piece.anchors.is_empty() or is_braced(marked))
+      and (done == 0 or not marked.is_empty())
+
+    tag = critic.comment(comment)
+    proof markup.joins(marked, tag)
+    marked.add(tag)
+  }
+
+  marked
 }
 
 fn marked_passage(story: Story, merged: Merged, piece: Piece) -> Text {
@@ -36,6 +84,8 @@ fn marked_passage(story: Story, merged: Merged, piece: Piece) -> Text {
 // A thread is written once, on the first piece of its anchor, and later pieces point back to it.
 // Those who suggested a change come first, next to the change.
 fn comments_on(story: Story, merged: Merged, piece: Piece) -> List<Text> {
+  claim result.is_empty() == piece.anchors.is_empty()
+
   var comments = List<Text>(), continued = List<Text>()
   for index in piece.anchors.sorted_by(each => merged.entries[each].fate is not :change) {
     entry = merged.entries[index]
@@ -80,6 +130,8 @@ fn alternative(original: Str, replacement: Str) -> Text {
 }
 
 fn add_replies(edit comments: List<Text>, replies: [Reply], depth: Int) {
+  claim comments.size >= (old comments).size
+
   for reply in replies {
     comments.push("{"↳".repeat(depth)} {reply.writer}: {reply.text}")
     add_replies(edit comments, reply.replies, depth + 1)

@@ -52,6 +52,7 @@ pub fn merge(story: Story, unsorted: [Mark]) -> Merged {
   // The pieces are the whole story, once, and each entry is on just those that make up its span.
   claim layout.tiles(result.pieces.map(piece => piece.span), story.letter_count())
   claim layout.are_separate(result.pieces.map(piece => piece.span))
+  claim layout.keep_plain_text_whole(result.pieces)
   claim layout.respect(
     result.pieces.map(piece => piece.span),
     result.entries.map(entry => entry.span),
