@@ -59,6 +59,10 @@ pub fn divide(letter_count: Size, anchors: [Span]) -> List<Piece> {
   claim have_no_needless_cut(result.map(piece => piece.span), anchors)
   claim keep_plain_text_whole(result)
   claim every piece in result {
+    every i in piece.anchors { i < anchors.size }
+  }
+
+  claim every piece in result {
     every i in 0..anchors.size { piece.anchors.has(i) == anchors[i].covers(piece.span) }
   }
 

@@ -32,6 +32,8 @@ fn read_text(file: cli.File) -> Text {
 
 // The files are read in the order of their names, so the command line's order favors nobody.
 fn read_marks(story: Story, files: [cli.File]) -> List<Mark> {
+  claim if succeeds { marks.are_in(story, result) }
+
   var all_marks = List<Mark>(), problems = List<Text>()
   for file in files.sorted_by(each => each.text()) {
     contents = read_text(file)

@@ -10,10 +10,14 @@ import ./story { Story }
 pub fn write(story: Story, merged: Merged) -> Text {
   proved require layout.tiles(merged.pieces.map(piece => piece.span), story.letter_count())
   proved require layout.keep_plain_text_whole(merged.pieces)
+  proved require merged.fits(story)
 
   // Rejecting every suggestion gives back the story, and accepting them makes just the changes.
   claim critic.reject_all(result) == story.text
   claim reads_as(result, story.text, changed(story, merged.changes, merged.pieces))
+
+  // Only replies recurse, and the JSON reader limits their depth.
+  claim never panics except ["deep recursion"]
 
   var manuscript = ""
   for done, piece in merged.pieces {

@@ -38,11 +38,21 @@ pub data Mark {
   replies: List<Reply> = [],
 }
 
+pub spec fn are_in(story: Story, marks: [Mark]) -> Bool {
+  every mark in marks { mark.span.end <= story.letter_count() }
+}
+
 // One line for each thing that's wrong with a file.
 pub data Problems { lines: List<Text> }
 
 // Where each quote appears. Finding every "que" in a novel is too slow to repeat for each mark.
 type Places = Map<Text, List<Selection>>
+
+spec fn are_all_in(story: Story, places: Places) -> Bool {
+  every _, found in places {
+    every each in found { each.span.end <= story.letter_count() }
+  }
+}
 
 type Problem { message: Text }
 
@@ -50,12 +60,16 @@ fn problem(message: Str) -> Problem { Problem { message } }
 
 // Returns all of the file's marks, or fails. It never leaves one out.
 pub fn read(story: Story, file_name: Str, contents: [u8]) -> List<Mark> {
+  claim if succeeds { are_in(story, result) }
+
   file = json.decode_strict<MarksFile>(contents) catch e {
     fail Problems { lines: ["{file_name}: {e}"] }
   }
 
   var marks = List<Mark>(), lines = List<Text>(), places: Places = Map()
   for index, written in file.marks {
+    invariant are_in(story, marks) and are_all_in(story, places)
+
     source = "{file_name}, mark {index + 1}"
     mark = anchor(story, edit places, written, file.writer, source) catch e {
       lines.push("{source}: {e.message}")

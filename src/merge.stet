@@ -4,7 +4,7 @@ part proofs/merge
 import ./conflicts { Footprint }
 import ./fairness
 import ./layout { Piece }
-import ./marks { Mark }
+import ./marks { Mark, are_in }
 import ./proposals { Proposal }
 import ./span { Span }
 import ./story { Story }
@@ -29,7 +29,27 @@ pub data Merged { entries: List<Entry>, pieces: List<Piece>, changes: Map<Span, 
 // Returns the name by which the manuscript and the report know an entry, as in "#3 Ana".
 pub fn Merged.label(self, index: Size) -> Text { "#{index + 1} {@entries[index].mark.writer}" }
 
+// All that the writers look up is there.
+pub spec fn Merged.fits(self, story: Story) -> Bool {
+  (every piece in @pieces {
+    piece.span.end <= story.letter_count()
+      and every index in piece.anchors { index < @entries.size }
+  })
+    and every entry in @entries {
+      entry.mark.span.end <= story.letter_count()
+        and entry.span.end <= story.letter_count()
+        and (entry.fate is :comment) == (entry.mark.kind is not :suggestion(_))
+        and (if entry.same_as is some(first) { first < @entries.size })
+    }
+}
+
 pub fn merge(story: Story, unsorted: [Mark]) -> Merged {
+  proved require are_in(story, unsorted)
+
+  // Any marks can be merged, and the writers can use the result.
+  claim never panics
+  claim result.fits(story)
+
   // Each mark has one entry, as it was written, whose span holds all that the reader marked.
   claim is_permutation(result.entries.map(entry => entry.mark), unsorted)
   claim every entry in result.entries { entry.span.holds(entry.mark.span) }
@@ -68,6 +88,7 @@ pub fn merge(story: Story, unsorted: [Mark]) -> Merged {
   changed = changes.keys()
   entries = settled.map(entry => Entry { ..entry, span: widen(entry.span, changed) })
   prove entries.map(entry => entry.mark) == marks
+  prove every entry in entries { entry.span.end <= story.letter_count() }
   proof widening_keeps_fates(story, settled, entries, changes)
   pieces = layout.divide(story.letter_count(), entries.map(entry => entry.span))
   prove every span, _ in changes { pieces.map(piece => piece.span).has(span) } by {
@@ -138,6 +159,10 @@ spec fn are_entries_for(entries: [Entry], marks: [Mark]) -> Bool {
 
 // Gives each mark its fate, and returns the changes that stand, in order.
 fn settle_all(story: Story, marks: [Mark]) -> (List<Entry>, Map<Span, Text>) {
+  proved require are_in(story, marks)
+  claim never panics
+  claim every span, _ in result.1 { span.end <= story.letter_count() }
+  claim every entry in result.0 { (entry.same_as else 0) < marks.size }
   claim are_entries_for(result.0, marks),
     changes_are_apart(result.0),
     fairness.are_fair(story, result.0)
@@ -176,6 +201,8 @@ fn settle(edit entries: List<Entry>, proposal: Proposal, conflict: Int?) {
     i < entries.size and entries[i].same_as is none and entries[i].span == entries[i].mark.span
   }
 
+  proved require not proposal.marks.is_empty()
+  claim never panics
   claim entries.size == (old entries).size
   claim every i in 0..entries.size {
     if proposal.marks.has(i) {

@@ -2,7 +2,7 @@
 part proofs/proposals
 
 import ./conflicts { Footprint, overlap }
-import ./marks { Mark }
+import ./marks { Mark, are_in }
 import ./span { Span }
 import ./story { Story, standard_spelling }
 import ./wishes { carries_out, changes_something, wish }
@@ -23,6 +23,10 @@ pub fn changes_nothing(story: Story, span: Span, replacement: Str) -> Bool {
 
 // Returns the proposals in the order of their footprints.
 pub fn collect(story: Story, marks: [Mark]) -> List<Proposal> {
+  proved require are_in(story, marks)
+  claim never panics
+  claim every each in result { each.span.end <= story.letter_count() }
+
   // Only identical suggestions are joined, and their proposal does what they ask, where they ask
   // it.
   claim are_sound(result, story, marks)
@@ -45,6 +49,8 @@ pub fn collect(story: Story, marks: [Mark]) -> List<Proposal> {
 }
 
 fn one_for_each(story: Story, marks: [Mark]) -> List<Proposal> {
+  proved require are_in(story, marks)
+  claim never panics
   claim every each in result {
     each.is_just(marks) and changes_something(story, marks[each.marks[0]])
   }
@@ -92,6 +98,7 @@ fn one_for_each(story: Story, marks: [Mark]) -> List<Proposal> {
 
 // The proposals come in the order of their spans, so each can only join the latest with its effect.
 fn join(story: Story, marks: [Mark], take separate: List<Proposal>) -> List<Proposal> {
+  proved require are_in(story, marks)
   proved require every each in separate {
     each.is_just(marks) and changes_something(story, marks[each.marks[0]])
   }
@@ -103,6 +110,8 @@ fn join(story: Story, marks: [Mark], take separate: List<Proposal>) -> List<Prop
     }
   }
 
+  claim never panics
+  claim every each in result { each.span.end <= story.letter_count() }
   claim are_sound(result, story, marks)
   claim every one in old separate {
     any each in result { each.marks.has(one.marks[0]) }
@@ -125,6 +134,7 @@ fn join(story: Story, marks: [Mark], take separate: List<Proposal>) -> List<Prop
   for done, proposal in take separate {
     invariant effects.size == joined.size
     invariant are_sound(joined, story, marks)
+    invariant every each in joined { each.span.end <= story.letter_count() }
     invariant every one in all[..done] {
       any each in joined { each.marks.has(one.marks[0]) }
     }

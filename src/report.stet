@@ -18,11 +18,10 @@ table Action {
 data Finding { action: Action, detail: Text }
 
 pub fn write(story: Story, merged: Merged) -> Text {
-  var parts = List.filled(merged.entries.size, List<Span>())
-  for piece in merged.pieces {
-    for index in piece.anchors { parts[index].push(piece.span) }
-  }
+  proved require merged.fits(story)
+  claim never panics
 
+  parts = parts_of(merged)
   var body = "", counts = Map.of(Action.all, action => (action, 0))
   for index, entry in merged.entries {
     findings = findings_on(story, merged, entry, parts[index])
@@ -42,7 +41,33 @@ pub fn write(story: Story, merged: Merged) -> Text {
   "{merged.entries.size.with_noun("mark", "marks")}: {totals}\n{body}"
 }
 
+// Returns the spans of the pieces that each entry is on.
+fn parts_of(merged: Merged) -> List<List<Span>> {
+  proved require every piece in merged.pieces {
+    every i in piece.anchors { i < merged.entries.size }
+  }
+
+  claim never panics
+  claim result.size == merged.entries.size
+  claim every i, spans in result {
+    every span in spans {
+      any piece in merged.pieces { piece.span == span and piece.anchors.has(i) }
+    }
+  }
+
+  var parts = List.filled(merged.entries.size, List<Span>())
+  for piece in merged.pieces {
+    for index in piece.anchors { parts[index].push(piece.span) }
+  }
+
+  parts
+}
+
 fn findings_on(story: Story, merged: Merged, entry: Entry, parts: [Span]) -> List<Finding> {
+  proved require merged.fits(story), merged.entries.has(entry)
+  proved require every part in parts { part.end <= story.letter_count() }
+  claim never panics
+
   var findings = List<Finding>()
   if entry.mark.split_a_letter {
     findings.push(Finding { action: :widened, detail: "to keep a letter whole" })
@@ -79,6 +104,9 @@ fn findings_on(story: Story, merged: Merged, entry: Entry, parts: [Span]) -> Lis
 }
 
 fn holds_sign(story: Story, merged: Merged, part: Span) -> Bool {
+  proved require part.end <= story.letter_count()
+  claim never panics
+
   critic.has_sign(story.passage(part))
     or (merged.changes.get(part) is some(replacement) and critic.has_sign(replacement))
 }
@@ -92,6 +120,9 @@ fn demotion(entry: Entry) -> Text? {
 }
 
 fn excerpt(story: Story, span: Span) -> Text {
+  proved require span.end <= story.letter_count()
+  claim never panics
+
   position = story.position(span.start)
   if span.end - span.start <= excerpt_letters { return "«{story.passage(span)}» at {position}" }
   head = story.passage(Span { start: span.start, end: span.start + excerpt_letters / 2 })

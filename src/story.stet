@@ -16,6 +16,9 @@ pub type Story {
   claim @edges[0].byte == 0 and @edges[@edges.size - 1].byte == @text.size
   claim @edges[0].standard_byte == 0 and @edges[@edges.size - 1].standard_byte == @standard.size
   claim are_in_order(@edges)
+  claim every edge in @edges {
+    @text.bytes.is_boundary(edge.byte) and @standard.bytes.is_boundary(edge.standard_byte)
+  }
 
 // A place between two letters.
 data Edge {
@@ -56,6 +59,11 @@ pub fn Story.new(text: Str) -> Story {
     invariant edges.size > 0 and edges[edges.size - 1] == edge and are_in_order(edges)
     invariant edges[0].byte == 0 and edges[0].standard_byte == 0
     invariant edge.byte + letters.rest.size == text.size and edge.standard_byte == standard.size
+
+    invariant letters.rest == text.bytes[edge.byte..]
+    invariant every each in edges {
+      text.bytes.is_boundary(each.byte) and standard.bytes.is_boundary(each.standard_byte)
+    }
 
     letter = letters.next() else panic("any text starts with a letter")
     is_visible = edge.byte > 0 or letter != byte_order_mark
@@ -145,6 +153,8 @@ fn Story.byte_of(self, character: Size) -> Size {
 }
 
 fn Story.select_bytes(self, start: Size, end: Size) -> Selection {
+  claim result.span.end <= @letter_count()
+
   span = Span {
     start: @edges.partition_point(edge => edge.byte <= start) - 1,
     end: @edges.partition_point(edge => edge.byte < end),
@@ -161,6 +171,7 @@ fn Story.select_bytes(self, start: Size, end: Size) -> Selection {
 // none, returns the places where it appears with part of a letter.
 pub fn Story.find(self, quote: Str) -> List<Selection> {
   require not quote.is_empty()
+  claim every each in result { each.span.end <= @letter_count() }
 
   wanted = standard_spelling(quote)
   var found = List<Selection>()
