@@ -49,6 +49,10 @@ fn parts_of(merged: Merged) -> List<List<Span>> {
 
   claim never panics
   claim result.size == merged.entries.size
+  claim every piece in merged.pieces {
+    every i in piece.anchors { result[i].has(piece.span) }
+  }
+
   claim every i, spans in result {
     every span in spans {
       any piece in merged.pieces { piece.span == span and piece.anchors.has(i) }
@@ -63,10 +67,21 @@ fn parts_of(merged: Merged) -> List<List<Span>> {
   parts
 }
 
+spec fn lists(findings: [Finding], action: Action) -> Bool {
+  any finding in findings { finding.action == action }
+}
+
 fn findings_on(story: Story, merged: Merged, entry: Entry, parts: [Span]) -> List<Finding> {
   proved require merged.fits(story), merged.entries.has(entry)
   proved require every part in parts { part.end <= story.letter_count() }
   claim never panics
+
+  // All that was done to the anchor is found, and nothing that wasn't.
+  claim lists(result, :widened) == (entry.mark.split_a_letter or entry.span != entry.mark.span)
+  claim lists(result, :divided)
+    == (parts.size > 1 or (parts.size == 1 and holds_sign(story, merged, parts[0])))
+  claim lists(result, :demoted) == (entry.mark.kind is :suggestion(_) and entry.fate is not :change)
+  claim lists(result, :joined) == (entry.same_as is not none)
 
   var findings = List<Finding>()
   if entry.mark.split_a_letter {
