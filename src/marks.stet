@@ -58,9 +58,22 @@ type Problem { message: Text }
 
 fn problem(message: Str) -> Problem { Problem { message } }
 
+spec fn is_kept(mark: Mark, written: WrittenMark, file_writer: Writer?) -> Bool {
+  mark.writer == (if written.writer is some(own) { own } else { file_writer })
+    and mark.comment == written.comment
+    and mark.replies == written.replies
+    and (mark.kind is :suggestion(_)) == (written.replace is not none)
+    and (mark.kind is :general_comment) == (written.quote is none and written.start is none)
+}
+
 // Returns all of the file's marks, or fails. It never leaves one out.
 pub fn read(story: Story, file_name: Str, contents: [u8]) -> List<Mark> {
   claim if succeeds { are_in(story, result) }
+  claim if succeeds {
+    json.decode_strict<MarksFile>(contents) returns decoded
+      and result.size == decoded.marks.size
+      and every i, written in decoded.marks { is_kept(result[i], written, decoded.writer) }
+  }
 
   file = json.decode_strict<MarksFile>(contents) catch e {
     fail Problems { lines: ["{file_name}: {e}"] }
@@ -69,6 +82,9 @@ pub fn read(story: Story, file_name: Str, contents: [u8]) -> List<Mark> {
   var marks = List<Mark>(), lines = List<Text>(), places: Places = Map()
   for index, written in file.marks {
     invariant are_in(story, marks) and are_all_in(story, places)
+    invariant not lines.is_empty()
+      or (marks.size == index
+        and every i in 0..index { is_kept(marks[i], file.marks[i], file.writer) })
 
     source = "{file_name}, mark {index + 1}"
     mark = anchor(story, edit places, written, file.writer, source) catch e {
@@ -124,6 +140,11 @@ fn anchor(
 // A loose accent after the passage would land on the replacement, and one at the start of the
 // replacement would land on the letter before it. The suggestion takes in what it would change so.
 fn suggest(story: Story, mark: Mark, typed: Str) -> Mark {
+  // However it's widened, it makes just the change that was typed.
+  claim result.span.holds(mark.span)
+  claim result.kind is :suggestion(text)
+    and story.rewritten(result.span, text) == story.rewritten(mark.span, typed)
+
   before = Span { start: max(mark.span.start - 1, 0), end: mark.span.start }
   after = Span { start: mark.span.end, end: min(mark.span.end + 1, story.letter_count()) }
   var span = mark.span, replacement = "{typed}"
