@@ -26,6 +26,11 @@ Outputs is cli.Cli { out as "-o --out FILE", report as "-r --report FILE" }
 
 type Failure = bad_input(lines: List<Text>) | unusable_file(Text) | write_failed(Text)
 
+// Nothing else can change a file.
+claim never uses files except [files.read, io.save_or_print]
+claim never uses io.save_or_print except [save_or_print]
+claim never uses save_or_print except [run_merge, run_reject]
+
 fn read_text(file: cli.File) -> Text {
   io.read_text(file.path()) catch e { fail Failure.unusable_file(e.unquoted()) }
 }
@@ -48,6 +53,14 @@ fn read_marks(story: Story, files: [cli.File]) -> List<Mark> {
 }
 
 fn check_apart(output: cli.File?, others: [cli.File]) {
+  claim if succeeds and output is some(target) {
+    every other in others {
+      any io.is_same_file(a, b) returned false {
+        identical(a, target.path()) and identical(b, other.path())
+      }
+    }
+  }
+
   file = output else return
   for other in others {
     is_same = io.is_same_file(file.path(), other.path()) catch e {
@@ -61,12 +74,21 @@ fn check_apart(output: cli.File?, others: [cli.File]) {
 }
 
 fn save_or_print(file: cli.File?, text: Str) {
+  claim before io.save_or_print(path, _) { identical(path, file?.path()) }
+
   io.save_or_print(file?.path(), add => add(text)) catch e {
     fail Failure.write_failed(e.unquoted())
   }
 }
 
 fn run_merge(story_file: cli.File, mark_files: [cli.File], outputs: Outputs) {
+  // No file is saved until it's been found to be none of the inputs.
+  claim before save_or_print(target, _) {
+    target is none or any check_apart(output, others) returned _ {
+      identical(output, target) and ([story_file] + mark_files).is_prefix_of(others)
+    }
+  }
+
   var in_use: List<cli.File> = [story_file] + mark_files
   check_apart(outputs.report, in_use)
   if outputs.report is some(file) { in_use.push(file) }
@@ -88,6 +110,8 @@ fn run_merge(story_file: cli.File, mark_files: [cli.File], outputs: Outputs) {
 }
 
 fn run_reject(file: cli.File) {
+  claim before save_or_print(target, _) { target is none }
+
   annotated = read_text(file)
   text = critic.reject_all(annotated) catch e { fail Failure.bad_input(["{file.text()}, {e}"]) }
   save_or_print(none, text)
