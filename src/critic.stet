@@ -143,8 +143,13 @@ pub fn change(original: Str, replacement: Str) -> Text {
 pub fn comment(text: Str) -> Text {
   claim is_braced(result), not result.is_empty(), reads_as(result, "", "")
 
+  // Only backslashes are added or lost.
+  claim unbroken(result) == `{>>`.bytes + unbroken(text) + "<<}".bytes
+
   var escaped = ""
-  for done, part in parts(text, :all_signs) {
+  each_part = parts(text, :all_signs)
+  for done, part in each_part {
+    invariant unbroken(escaped) == unbroken(glued(each_part[..done]))
     invariant is_free_of(:all_signs, escaped) and (done > 0 or escaped.is_empty())
 
     if done > 0 { escaped.add("\\") }

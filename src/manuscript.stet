@@ -1,7 +1,9 @@
 // Writes the one annotated copy.
+part proofs/manuscript
+
 import ./critic
 import ./layout { Piece }
-import ./marks { Reply }
+import ./marks { Mark, Reply }
 import ./markup { is_braced, reads_as }
 import ./merge { Entry, Merged }
 import ./span { Span }
@@ -15,6 +17,9 @@ pub fn write(story: Story, merged: Merged) -> Text {
   // Rejecting every suggestion gives back the story, and accepting them makes just the changes.
   claim critic.reject_all(result) == story.text
   claim reads_as(result, story.text, changed(story, merged.changes, merged.pieces))
+
+  // Each piece is there, with its comments.
+  claim every piece in merged.pieces { result.bytes.contains(marked_piece(story, merged, piece)) }
 
   // Only replies recurse, and the JSON reader limits their depth.
   claim never panics except ["deep recursion"]
@@ -40,21 +45,12 @@ pub fn write(story: Story, merged: Merged) -> Text {
   manuscript
 }
 
-spec fn original(story: Story, span: Span) -> [u8] {
-  story.text.bytes[story.byte_at(span.start)..story.byte_at(span.end)]
-}
-
-spec fn accepted(story: Story, changes: Map<Span, Text>, span: Span) -> [u8] {
-  if changes.get(span) is some(replacement) { replacement.bytes } else { original(story, span) }
-}
-
-spec fn changed(story: Story, changes: Map<Span, Text>, pieces: [Piece]) -> [u8] {
-  pieces.flat_map(piece => accepted(story, changes, piece.span))
-}
-
 fn marked_piece(story: Story, merged: Merged, piece: Piece) -> Text {
   claim reads_as(result, original(story, piece.span), accepted(story, merged.changes, piece.span))
   claim piece.anchors.is_empty() or (is_braced(result) and not result.is_empty())
+  claim every comment in comments_on(story, merged, piece) {
+    result.bytes.contains(critic.comment(comment))
+  }
 
   var marked = marked_passage(story, merged, piece)
   for done, comment in comments_on(story, merged, piece) {
@@ -89,23 +85,49 @@ fn marked_passage(story: Story, merged: Merged, piece: Piece) -> Text {
 // Those who suggested a change come first, next to the change.
 fn comments_on(story: Story, merged: Merged, piece: Piece) -> List<Text> {
   claim result.is_empty() == piece.anchors.is_empty()
-
-  var comments = List<Text>(), continued = List<Text>()
-  for index in piece.anchors.sorted_by(each => merged.entries[each].fate is not :change) {
-    entry = merged.entries[index]
-    if entry.span.start < piece.span.start {
-      continued.push(merged.label(index))
-      continue
-    }
-
-    heading = "{merged.label(index)}{description(story, entry)}"
-    comments.push(
-      if entry.mark.comment.is_empty() { heading } else { "{heading}: {entry.mark.comment}" }
-    )
-    add_replies(edit comments, entry.mark.replies, 1)
+  claim every index in piece.anchors {
+    index < merged.entries.size
+      and (merged.entries[index].span.start < piece.span.start
+        or has_thread(result, merged.entries[index].mark, index))
   }
 
-  if not continued.is_empty() { comments.push("continues {continued.join(", ")}") }
+  var comments = List<Text>(), continued = List<Text>()
+  in_order = piece.anchors.sorted_by(each => merged.entries[each].fate is not :change)
+  for done, index in in_order {
+    invariant (comments.is_empty() and continued.is_empty()) == (done == 0)
+    invariant every each in in_order[..done] {
+      each < merged.entries.size
+        and (merged.entries[each].span.start < piece.span.start
+          or has_thread(comments, merged.entries[each].mark, each))
+    }
+
+    if merged.entries[index].span.start < piece.span.start {
+      continued.push(merged.label(index))
+    } else {
+      thread = thread_of(story, merged, index)
+      proof threads_stay(comments, thread)
+      comments.append(thread)
+    }
+  }
+
+  if not continued.is_empty() {
+    pointer = "continues {continued.join(", ")}"
+    proof threads_stay(comments, [pointer])
+    comments.push(pointer)
+  }
+
+  comments
+}
+
+fn thread_of(story: Story, merged: Merged, index: Size) -> List<Text> {
+  claim index < merged.entries.size and is_thread(result, merged.entries[index].mark, index)
+
+  entry = merged.entries[index]
+  heading = "{merged.label(index)}{description(story, entry)}"
+  var comments: List<Text> = [
+    if entry.mark.comment.is_empty() { heading } else { "{heading}: {entry.mark.comment}" },
+  ]
+  add_replies(edit comments, entry.mark.replies, 1)
   comments
 }
 
@@ -134,10 +156,55 @@ fn alternative(original: Str, replacement: Str) -> Text {
 }
 
 fn add_replies(edit comments: List<Text>, replies: [Reply], depth: Int) {
-  claim comments.size >= (old comments).size
+  claim comments.map(each => each.bytes)
+    == (old comments).map(each => each.bytes) + reply_lines(replies, depth)
 
-  for reply in replies {
+  for done, reply in replies {
+    invariant comments.map(each => each.bytes)
+      == (old comments).map(each => each.bytes) + reply_lines(replies[..done], depth)
+
     comments.push("{"↳".repeat(depth)} {reply.writer}: {reply.text}")
     add_replies(edit comments, reply.replies, depth + 1)
+  }
+}
+
+// The rest is what the claims above mean.
+
+spec fn original(story: Story, span: Span) -> [u8] {
+  story.text.bytes[story.byte_at(span.start)..story.byte_at(span.end)]
+}
+
+spec fn accepted(story: Story, changes: Map<Span, Text>, span: Span) -> [u8] {
+  if changes.get(span) is some(replacement) { replacement.bytes } else { original(story, span) }
+}
+
+spec fn changed(story: Story, changes: Map<Span, Text>, pieces: [Piece]) -> [u8] {
+  pieces.flat_map(piece => accepted(story, changes, piece.span))
+}
+
+// Each reply, under its writer's name, and then the replies to it.
+spec fn reply_lines(replies: [Reply], depth: Int) -> [[u8]] {
+  last = replies.last() else return []
+  line =
+    "↳".bytes.repeat(max(depth, 0)) + " ".bytes + last.writer.bytes + ": ".bytes + last.text.bytes
+  reply_lines(replies[..replies.size - 1], depth) + [line] + reply_lines(last.replies, depth + 1)
+}
+
+// The first comment has the mark's number and writer, and all that they said. The rest are its
+// replies.
+spec fn is_thread(comments: [Text], mark: Mark, index: Size) -> Bool {
+  opaque
+  comments.size > 0
+    and ("#".bytes + signed_decimal(index + 1) + " ".bytes + mark.writer.bytes).is_prefix_of(
+      comments[0].bytes
+    )
+    and comments[0].bytes.ends_with(mark.comment)
+    and comments[1..].map(each => each.bytes) == reply_lines(mark.replies, 1)
+}
+
+spec fn has_thread(comments: [Text], mark: Mark, index: Size) -> Bool {
+  opaque
+  any end in 0..comments.size + 1 {
+    any start in 0..end { is_thread(comments[start..end], mark, index) }
   }
 }

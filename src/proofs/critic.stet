@@ -4,6 +4,8 @@ spec fn glued(texts: [Str]) -> [u8] {
   if texts.is_empty() { [] } else { glued(texts[..texts.size - 1]) + texts[texts.size - 1].bytes }
 }
 
+spec fn unbroken(text: [u8]) -> [u8] { text.filter(byte => byte != '\\') }
+
 spec fn is_one_at(signs: Signs, text: [u8], at: Int) -> Bool {
   if signs is :openers { 0 <= at <= text.size and opens(text[at..]) } else { is_sign_at(text, at) }
 }
