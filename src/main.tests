@@ -77,6 +77,30 @@ test "the copy never replaces its report" with scenarios {
   })
 }
 
+test "a wrong command line is refused" with scenarios {
+  with_tool(() => {
+    ran = run_command(each("merge story", "merge story ana --copy x", "reject"))
+    expect ran.exit_code == 2 and ran.stdout.is_empty()
+  })
+}
+
+test "there's never a new copy without its report" with scenarios {
+  with_tool(() => {
+    expect run_command("merge story ana -o copy -r no/report")
+      == refusal(3, "no/report: no such file or folder")
+    expect read_file("copy") is none
+  })
+}
+
+test "a byte-order mark is kept, and isn't counted" with scenarios {
+  with_tool(() => {
+    write_file("story", "\u{feff}{story_text}")
+    expect run_command("merge story ana luis -o copy") == CommandResult { stderr: summary }
+    expect read_file("copy") == "\u{feff}{annotated}"
+    expect run_command("reject copy") == CommandResult { stdout: "\u{feff}{story_text}" }
+  })
+}
+
 test "a file that can't be read or written" with scenarios {
   with_tool(() => {
     expect run_command("merge story eva") == refusal(2, "eva: no such file or folder")

@@ -56,3 +56,21 @@ test "a suggestion that changes nothing says so" {
   expect written([suggestion("Ana", 0, 2, "el"), suggestion("Eva", 2, 2, "")])
     == `{==el==}{>>#1 Ana suggests no change<<}{>>#2 Eva suggests no change, at this point<<} gato negro`
 }
+
+test "each conflict has a number of its own" {
+  expect written([
+    suggestion("Ana", 0, 2, "un"),
+    suggestion("Eva", 0, 2, "mi"),
+    suggestion("Ana", 8, 13, "gris"),
+    suggestion("Eva", 8, 13, ""),
+  ])
+    == `{==el==}{>>#1 Ana suggests «el» → «un» (conflict 1)<<}{>>#2 Eva suggests «el» → «mi» (conflict 1)<<}`
+      + ` gato {==negro==}{>>#3 Ana suggests «negro» → «gris» (conflict 2)<<}`
+      + `{>>#4 Eva suggests deleting «negro» (conflict 2)<<}`
+}
+
+test "a comment keeps its line breaks, and a highlight may cross a paragraph" {
+  story = Story("uno\n\ndos")
+  expect write(story, merge.merge(story, [comment("Ana", 1, 6, "Sí.\n\nNo.")]))
+    == "u\{==no\n\nd==}\{>>#1 Ana: Sí.\n\nNo.<<}os"
+}

@@ -59,3 +59,20 @@ test "a long passage is shortened, and stays on one line" {
   expect reported("a\n{"x".repeat(100)}\r\nb", [mark]).lines()[2]
     == "#1 A\u{fffd}na (f) «a¶{half}[…]{half}¶b» at 1:1"
 }
+
+test "a passage of 60 letters is quoted whole, and a tab is shown as a space" {
+  mark = Mark { ..comment("Ana", 0, 60), split_a_letter: true, source: "f" }
+  expect reported("\t{"x".repeat(59)}", [mark]).lines()[2]
+    == "#1 Ana (f) « {"x".repeat(59)}» at 1:1"
+}
+
+test "every mark of a long workshop is listed, with the number of its own conflict" {
+  marks = List.filled_by(400, i => suggestion("Ana", i / 2, i / 2 + 1, "{i}"))
+  paragraphs = List.filled_by(400, i => {
+    "\n#{i + 1} Ana (Ana.json) «x» at 1:{i / 2 + 1}\n"
+      + "  demoted to a comment, as it's one of the alternatives in conflict {i / 2 + 1}\n"
+  })
+
+  expect reported("x".repeat(200), marks)
+    == "400 marks: 0 widened, 0 divided, 400 demoted, 0 joined\n{paragraphs.join("")}"
+}

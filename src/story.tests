@@ -7,6 +7,8 @@ test "an accent, a flag and a CR LF are each part of one letter" {
   expect story.position(1) == "1:2" and story.position(3) == "2:1"
 }
 
+expect Story("a{each("\n", "\r\n", "\r")}b").position(2) == "2:1"
+
 test "a selection that splits a letter takes in all of it" {
   story = Story("cafe\u{301}s")
   accented = Span { start: 3, end: 4 }

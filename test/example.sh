@@ -9,9 +9,12 @@ diff "$example/copy.md" copy.md
 diff "$example/report.txt" report.txt
 "$PROGRAM" reject copy.md | cmp - cuento.txt
 
-# A link to the story is still the story.
-ln -s cuento.txt link.md
-code=0
-"$PROGRAM" merge cuento.txt ana.json -o link.md 2> error.txt || code=$?
-test "$code" = 2
-cmp "$example/cuento.txt" cuento.txt
+# A link to the story is still the story, whether it's symbolic or hard.
+ln -s cuento.txt symbolic.md
+ln cuento.txt hard.md
+for link in symbolic.md hard.md; do
+  code=0
+  "$PROGRAM" merge cuento.txt ana.json -o "$link" 2> error.txt || code=$?
+  test "$code" = 2
+  cmp "$example/cuento.txt" cuento.txt
+done
