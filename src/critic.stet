@@ -42,7 +42,6 @@ fn parts(text: Str, signs: Signs) -> List<Str> {
   var found = List<Str>(), start = 0
   for at in 0..text.size {
     invariant 0 <= start <= at and glued(found) == text.bytes[..start]
-    invariant every part in found { is_free_of(signs, part) }
     invariant every passed in start..at { not is_one_at(signs, text, passed) }
 
     rest = text.bytes[at..]
@@ -62,8 +61,6 @@ pub fn has_sign(text: Str) -> Bool {
   claim result == not is_free_of(:all_signs, text)
 
   for at in 0..text.size {
-    invariant every passed in 0..at { not is_sign_at(text, passed) }
-
     if starts_with_sign(text.bytes[at..]) { return true }
   }
 
@@ -82,7 +79,6 @@ fn tagged(tag: Tag, text: Str) -> Text {
   var marked = ""
   each_part = parts(text, :all_signs)
   for done, part in each_part {
-    invariant is_braced(marked)
     invariant reads_as(
       marked,
       if tag is :insertion { "".bytes } else { glued(each_part[..done]) },

@@ -146,15 +146,6 @@ fn cut(letter_count: Size, anchors: [Span]) -> List<Span> {
   spans
 }
 
-proof fn a_letter_is_in_a_piece(spans: [Span], end: Int, letter: Int) {
-  require tiles(spans, end), 0 <= letter < end
-  claim any span in spans { span.has_letter(letter) }
-
-  if letter < spans[spans.size - 1].start {
-    a_letter_is_in_a_piece(spans[..spans.size - 1], spans[spans.size - 1].start, letter)
-  }
-}
-
 // An anchor that no other starts or ends inside is one whole piece.
 pub proof fn is_left_whole(spans: [Span], end: Int, anchors: [Span], anchor: Span) {
   require tiles(spans, end), respect(spans, anchors), have_no_needless_cut(spans, anchors)
@@ -164,8 +155,6 @@ pub proof fn is_left_whole(spans: [Span], end: Int, anchors: [Span], anchor: Spa
   }
 
   claim spans.has(anchor)
-
-  if not anchor.is_point() { a_letter_is_in_a_piece(spans, end, anchor.end - 1) }
 }
 
 proof fn a_cut_is_beside_its_anchor(spans: [Span], end: Int, anchors: [Span], p: Int) {

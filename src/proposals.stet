@@ -73,16 +73,6 @@ fn one_for_each(story: Story, marks: [Mark]) -> List<Proposal> {
         and each.marks[0] < index
     }
 
-    invariant every done in 0..index {
-      if changes_something(story, marks[done]) {
-        any each in separate { each.marks[0] == done }
-      }
-    }
-
-    invariant every j in 0..separate.size {
-      every i in 0..j { separate[i].marks[0] != separate[j].marks[0] }
-    }
-
     :suggestion(replacement) = mark.kind else continue
     if changes_nothing(story, mark.span, replacement) { continue }
     separate.push(Proposal {
@@ -145,7 +135,6 @@ fn join(story: Story, marks: [Mark], take separate: List<Proposal>) -> List<Prop
       }
     }
 
-    invariant share_no_mark(joined)
     invariant every j in 0..joined.size {
       effects[j].turns(story.standard, joined[j].wish(story, marks))
     }

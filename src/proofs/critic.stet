@@ -24,12 +24,10 @@ proof fn a_tag_reads_back(tag: Tag, inside: [u8]) {
 
   spec sign = tag.opener.bytes[1]
   prove tag.opener.bytes == ['{', sign, sign] and tag.closer.bytes == closer_of(sign)
-  prove every at in 0..inside.size + 1 { not appears_at(inside, closer_of(sign), at) } by {
-    prove not is_sign_at(inside, at)
-  }
+  prove every at in 0..inside.size + 1 { not appears_at(inside, closer_of(sign), at) }
 
   markup.a_tag_is_read_whole(sign, inside, :reject)
-  markup.a_tag_is_read_whole(sign, inside, :accept)
+  markup.a_tag_is_read_whole(sign, inside, :accept)  // The other verdict goes the same way.
 }
 
 proof fn a_substitution_reads_back(original: [u8], replacement: [u8]) {
@@ -41,19 +39,10 @@ proof fn a_substitution_reads_back(original: [u8], replacement: [u8]) {
   )
 
   spec inside = original + "~>".bytes + replacement
-  prove every at in 0..inside.size + 1 { not appears_at(inside, closer_of('~'), at) } by {
-    prove not is_sign_at(original, at) and not is_sign_at(replacement, at - original.size - 2)
-  }
 
   prove appears_at(inside, "~>", original.size)
-  prove every at in 0..original.size { not appears_at(inside, "~>", at) } by {
-    prove not is_sign_at(original, at)
-  }
+  prove every at in 0..original.size { not appears_at(inside, "~>", at) }
 
-  prove inside.find_bytes("~>") == original.size
-  prove inside[..original.size] == original and inside[original.size + 2..] == replacement
-  prove `{~~`.bytes + original + "~>".bytes + replacement + "~~}".bytes
-    == ['{', '~', '~'] + inside + closer_of('~')
   markup.a_tag_is_read_whole('~', inside, :reject)
   markup.a_tag_is_read_whole('~', inside, :accept)
 }

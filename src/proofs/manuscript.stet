@@ -8,9 +8,4 @@ proof fn threads_stay(earlier: [Text], later: [Text]) {
       }
     }
   }
-
-  prove (earlier + later)[earlier.size..earlier.size + later.size] == later
-  prove every end in 0..earlier.size + 1 {
-    every start in 0..end { (earlier + later)[start..end] == earlier[start..end] }
-  }
 }

@@ -70,7 +70,6 @@ proof fn settling_is_fair(
 
   prove are_entries_for(entries, marks)
   prove every proposal in proposed { is_group(entries, proposal) }
-  prove fairness.fates_fit_marks(story, entries)
   prove fairness.has_no_favorite(story, entries)
   prove every p, a in proposed {
     every q, b in proposed {

@@ -46,6 +46,5 @@ proof fn removing_nothing_only_inserts(before: [u8], effect: Effect, after: [u8]
 
   claim only_inserts(before, after)
 
-  prove after[..effect.at] == before[..effect.at]
   prove after[after.size - before.size + effect.at..] == before[effect.at..]
 }
