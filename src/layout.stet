@@ -50,6 +50,18 @@ pub spec fn keep_plain_text_whole(pieces: [Piece]) -> Bool {
   }
 }
 
+// The anchor is on a piece that starts where it does, and on each that has one of its letters.
+pub spec fn is_shown(pieces: [Piece], index: Size, anchor: Span) -> Bool {
+  (any piece in pieces {
+    piece.span.start == anchor.start and piece.anchors.has(index)
+  })
+    and every piece in pieces {
+      if max(piece.span.start, anchor.start) < min(piece.span.end, anchor.end) {
+        piece.anchors.has(index)
+      }
+    }
+}
+
 // Returns the whole story as pieces, in order, cut only where an anchor starts or ends.
 pub fn divide(letter_count: Size, anchors: [Span]) -> List<Piece> {
   require anchors.all(anchor => anchor.end <= letter_count)
@@ -58,6 +70,7 @@ pub fn divide(letter_count: Size, anchors: [Span]) -> List<Piece> {
   claim respect(result.map(piece => piece.span), anchors)
   claim have_no_needless_cut(result.map(piece => piece.span), anchors)
   claim keep_plain_text_whole(result)
+  claim every i, anchor in anchors { is_shown(result, i, anchor) }
   claim every piece in result {
     every i in piece.anchors { i < anchors.size }
   }
@@ -88,6 +101,12 @@ pub fn divide(letter_count: Size, anchors: [Span]) -> List<Piece> {
     any anchor in anchors { anchor.covers(spans[p - 1]) or anchor.covers(spans[p]) }
   } by {
     a_cut_is_beside_its_anchor(spans, letter_count, anchors, p)
+  }
+
+  prove every anchor in anchors {
+    any span in spans { span.start == anchor.start and anchor.covers(span) }
+  } by {
+    an_anchor_starts_a_piece(spans, letter_count, anchors, anchor)
   }
 
   pieces
@@ -164,4 +183,9 @@ proof fn a_cut_is_beside_its_anchor(spans: [Span], end: Int, anchors: [Span], p:
     have_no_needless_cut(spans, anchors)
   require 1 <= p < spans.size
   claim any anchor in anchors { anchor.covers(spans[p - 1]) or anchor.covers(spans[p]) }
+}
+
+proof fn an_anchor_starts_a_piece(spans: [Span], end: Int, anchors: [Span], anchor: Span) {
+  require tiles(spans, end), respect(spans, anchors), anchors.has(anchor), anchor.end <= end
+  claim any span in spans { span.start == anchor.start and anchor.covers(span) }
 }

@@ -66,7 +66,7 @@ pub fn merge(story: Story, unsorted: [Mark]) -> Merged {
 
   // Any other mark is widened only to take in a change that it starts or ends inside.
   claim every entry in result.entries {
-    entry.fate is :change or is_fitted(entry, result.changes.keys())
+    entry.fate is :change or is_widened(entry.span, entry.mark.span, result.changes.keys())
   }
 
   // The pieces are the whole story, once, and each entry is on just those that make up its span.
@@ -82,6 +82,10 @@ pub fn merge(story: Story, unsorted: [Mark]) -> Merged {
       piece.anchors.has(i) == result.entries[i].span.covers(piece.span)
     }
   }
+
+  // So, whatever `covers` says, each is on all that its reader marked, and has a piece for its
+  // thread.
+  claim every i, entry in result.entries { layout.is_shown(result.pieces, i, entry.span) }
 
   marks = unsorted.sorted_by(mark => (mark.span.start, mark.span.end, mark.writer[..]))
   (settled, changes) = settle_all(story, marks)
@@ -124,10 +128,6 @@ spec fn are_changes_for(changes: Map<Span, Text>, story: Story, entries: [Entry]
           }
       }
     }
-}
-
-spec fn is_fitted(entry: Entry, changes: [Span]) -> Bool {
-  is_widened(entry.span, entry.mark.span, changes)
 }
 
 spec fn is_widened(span: Span, marked: Span, changes: [Span]) -> Bool {
