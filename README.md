@@ -41,18 +41,25 @@ and its later pieces say `continues #1 Ana`. Competing suggestions look like thi
     {==vacío==}{>>#5 Ana suggests «vacío» → «fantasma» (conflict 1): Más inquietante.<<}{>>#6 Luis suggests «vacío» → «sin nadie» (conflict 1)<<}
 
 ## How sure it is
-**Proved,** of the merge that comes between reading the marks and writing the copy:
-- The story is cut into pieces that never overlap and leave nothing out.
-- Every mark is kept once, with its writer and replies, on pieces that cover all of its passage.
-- Two overlapping suggestions only both stay suggestions if they end up on the very same stretch.
-  That they're then identical is only tested.
-- Once identical suggestions are joined, the search for conflicts finds all that overlap another,
-  and no others. That all of those then become comments is only tested.
+The numbers are those of the rules in [NOTES.md](NOTES.md). The proofs start from the marks once
+they've been placed in the story, and from the letters and spellings that the Unicode library gives.
 
-**Checked on every run:** before anything is written, the copy is read back with every suggestion
-rejected, and has to equal the story byte for byte.
+| Rule | Proved | Only tested |
+|-|-|-|
+| 1 | Rejecting every suggestion in the copy gives back the story, byte for byte, whatever text it or the marks hold. That's so for `reject`, and for CriticMarkup as [src/markup.stet](src/markup.stet) defines it. | That the command reads and saves those very bytes. |
+| 2 | The story is cut into pieces that never overlap and leave nothing out. Each change is one whole piece. | That each marked piece is written as one highlight or change, or in parts if it looks like markup. |
+| 3 | Reading and merging keep every mark once, with its writer, comment and replies, on pieces that cover all of its passage. The copy has each thread, under its writer's name and with every reply, and only a backslash can differ. | Finding the passage from a quote or offsets. That a thread is written just once and right after its piece, that later pieces point back to it, and where backslashes go. |
+| 4 | Taking in a loose accent doesn't alter the change that a suggestion makes. | That letters are kept whole, and that widening a selection of half a letter doesn't alter it either. |
+| 5 | Overlapping suggestions that would leave the story reading differently all become comments, in one conflict. Identical ones are joined, and share one fate. A suggestion that changes something stands, unless it or one that's joined with it has a rival. Accepting everything makes just the changes that stand, and each is byte for byte what one of its readers asked for, and reads as the others asked. | How a demoted suggestion is quoted, and that separate conflicts get separate numbers. |
+| 6 | A mark's findings say `widened`, `divided`, `demoted` or `joined` if the merge did that to it, and otherwise don't. | Noticing that a selection split a letter, that no piece is counted twice, and writing the findings out. |
+| 7 | A file is only saved after the system has said that it's neither the story nor a reader's file, and nothing else changes a file. Another program could still swap them in between. | Links, keeping the copy and the report apart, and replacing a file whole or not at all. |
 
-**Only tested:** reading and placing the marks, keeping letters whole, joining, writing the threads
-and the report, and never overwriting an input. The tests include thousands of generated workshops,
-and a 2 MB story with 20,000 marks, which takes about a second. The copy hasn't been tried in a real
-CriticMarkup editor.
+It's also proved that merging, and writing the copy and the report, never panic on marks that were
+read. That doesn't cover running out of memory, or of stack on nested replies, which is tested at
+250 levels. Reading the story and the marks isn't proved free of panics. It checks at run time that
+the library finds a letter wherever there's text left.
+
+The tests compare thousands of generated workshops with a plain model, and read their copies with a
+parser of their own. Those have quotes, loose accents, nested replies, comments on the whole story
+and text that looks like CriticMarkup. A script runs a 2 MB story with 20,000 marks, which takes
+about a second. The copy hasn't been tried in a real CriticMarkup editor.
