@@ -99,8 +99,6 @@ pub fn divide(letter_count: Size, anchors: [Span]) -> List<Piece> {
 
   prove every p in 1..spans.size {
     any anchor in anchors { anchor.covers(spans[p - 1]) or anchor.covers(spans[p]) }
-  } by {
-    a_cut_is_beside_its_anchor(spans, letter_count, anchors, p)
   }
 
   prove every anchor in anchors {
@@ -174,15 +172,6 @@ pub proof fn is_left_whole(spans: [Span], end: Int, anchors: [Span], anchor: Spa
   }
 
   claim spans.has(anchor)
-}
-
-proof fn a_cut_is_beside_its_anchor(spans: [Span], end: Int, anchors: [Span], p: Int) {
-  require tiles(spans, end),
-    are_separate(spans),
-    respect(spans, anchors),
-    have_no_needless_cut(spans, anchors)
-  require 1 <= p < spans.size
-  claim any anchor in anchors { anchor.covers(spans[p - 1]) or anchor.covers(spans[p]) }
 }
 
 proof fn an_anchor_starts_a_piece(spans: [Span], end: Int, anchors: [Span], anchor: Span) {

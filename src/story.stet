@@ -56,8 +56,6 @@ pub fn Story.new(text: Str) -> Story {
   var edge = Edge { byte: 0, standard_byte: 0, character: 0, line: 1, column: 1 }
   var edges: List<Edge> = [edge], standard = "", letters = unicode.graphemes(text)
   while not letters.rest.is_empty() {
-    invariant edge.byte + letters.rest.size == text.size and edge.standard_byte == standard.size
-
     invariant letters.rest == text.bytes[edge.byte..]
     invariant every each in edges {
       text.bytes.is_boundary(each.byte) and standard.bytes.is_boundary(each.standard_byte)

@@ -23,9 +23,8 @@ proof fn a_tag_reads_back(tag: Tag, inside: [u8]) {
   )
 
   spec sign = tag.opener.bytes[1]
-  prove tag.opener.bytes == ['{', sign, sign] and tag.closer.bytes == closer_of(sign)
-  prove every at in 0..inside.size + 1 { not appears_at(inside, closer_of(sign), at) }
 
+  // With no sign inside, the first closer is the tag's own, under either verdict.
   markup.a_tag_is_read_whole(sign, inside, :reject)
   markup.a_tag_is_read_whole(sign, inside, :accept)  // The other verdict goes the same way.
 }

@@ -83,7 +83,6 @@ proof fn settling_is_fair(
     overlapping_proposals_are_rivals(story, entries, marks, a, b)
   }
 
-  prove fairness.demotes_only_rivals(story, entries)
   prove every proposal in proposed { is_all_marked(entries, proposal) } by {
     snug_is_all_marked(entries, marks, proposal)
   }
