@@ -50,8 +50,8 @@ they've been placed in the story, and from the letters and spellings that the Un
 | 2 | The story is cut into pieces that never overlap and leave nothing out. Each change is one whole piece. | That each marked piece is written as one highlight or change, or in parts if it looks like markup. |
 | 3 | Reading and merging keep every mark once, with its writer, comment and replies, on pieces that cover all of its passage. The copy has each thread, under its writer's name and with every reply, and only a backslash can differ. | Finding the passage from a quote or offsets. That a thread is written just once and right after its piece, that later pieces point back to it, and where backslashes go. |
 | 4 | Taking in a loose accent doesn't alter the change that a suggestion makes. | That letters are kept whole, and that widening a selection of half a letter doesn't alter it either. |
-| 5 | Overlapping suggestions that would leave the story reading differently all become comments, in one conflict. Identical ones are joined, and share one fate. A suggestion that changes something stands, unless it or one that's joined with it has a rival. Accepting everything makes just the changes that stand, and each is byte for byte what one of its readers asked for, and reads as the others asked. | How a demoted suggestion is quoted, and that separate conflicts get separate numbers. |
-| 6 | A mark's findings say `widened`, `divided`, `demoted` or `joined` if the merge did that to it, and otherwise don't. | Noticing that a selection split a letter, that no piece is counted twice, and writing the findings out. |
+| 5 | Overlapping suggestions that would change the story in different ways all become comments, in one conflict. Those that would change it in the same way are joined, and share one fate. A suggestion that changes something stands, unless it or one that's joined with it has a rival. Accepting everything makes just the changes that stand, and each is byte for byte what one of its readers asked for, and reads as the others asked. | That neighbors which insert the same text are joined, how a demoted suggestion is quoted, and that separate conflicts get separate numbers. |
+| 6 | A mark's findings say `widened`, `divided`, `demoted` or `joined` if that was done to it, and otherwise don't. | Noticing that a selection split a letter, that no piece is counted twice, and writing the findings out. |
 | 7 | A file is only saved after the system has said that it's neither the story nor a reader's file, and nothing else changes a file. Another program could still swap them in between. | Links, keeping the copy and the report apart, and replacing a file whole or not at all. |
 
 It's also proved that merging, and writing the copy and the report, never panic on marks that were
