@@ -75,6 +75,7 @@ fn check_apart(output: cli.File?, others: [cli.File]) {
 
 fn save_or_print(file: cli.File?, text: Str) {
   claim before io.save_or_print(path, _) { identical(path, file?.path()) }
+  claim if succeeds { io.save_or_print returned _ }
 
   io.save_or_print(file?.path(), add => add(text)) catch e {
     fail Failure.write_failed(e.unquoted())
@@ -88,6 +89,17 @@ fn run_merge(story_file: cli.File, mark_files: [cli.File], outputs: Outputs) {
       identical(output, target) and ([story_file] + mark_files).is_prefix_of(others)
     }
   }
+
+  // It only succeeds if the copy and the report were both written.
+  claim if succeeds {
+    any save_or_print(target, _) returned _ { identical(target, outputs.out) }
+  }
+
+  claim if succeeds and outputs.report is not none {
+    any save_or_print(target, _) returned _ { identical(target, outputs.report) }
+  }
+
+  claim if succeeds and outputs.report is none { Stderr.write returned :done }
 
   var in_use: List<cli.File> = [story_file] + mark_files
   check_apart(outputs.report, in_use)
