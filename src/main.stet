@@ -82,6 +82,12 @@ fn save_or_print(file: cli.File?, text: Str) {
   }
 }
 
+fn print_on_stderr(text: Str) {
+  if Stderr.write(text) is :failed(reason) {
+    fail Failure.write_failed(io.error("standard error", reason).unquoted())
+  }
+}
+
 fn run_merge(story_file: cli.File, mark_files: [cli.File], outputs: Outputs) {
   // No file is saved until it's been found to be none of the inputs.
   claim before save_or_print(target, _) {
@@ -118,7 +124,7 @@ fn run_merge(story_file: cli.File, mark_files: [cli.File], outputs: Outputs) {
   }
 
   save_or_print(outputs.out, annotated)
-  if outputs.report is none { io.print_error(summary.trim_suffix("\n")) }
+  if outputs.report is none { print_on_stderr(summary) }
 }
 
 fn run_reject(file: cli.File) {
