@@ -15,3 +15,6 @@ def merge(rest):
 
 # A stream that's only open for reading fails every write, as one on a full disk does.
 assert merge("-o copy 2< /dev/null").returncode == 3
+
+# Saving the report would take away the file that the copy is being printed to.
+assert merge("-r both > both").returncode == 2
