@@ -40,3 +40,6 @@
 - The report also lists joined suggestions. It gives places as line:column, in letters, shows a line
   break as ¶, and shortens a passage of over 60 letters.
 - Each output file is replaced whole or not at all, and the report is saved before the copy.
+- An output is refused if the shell has sent it to an input, or to the file that the other output
+  replaces. Both may be printed to one place. `> story` empties the story before the program starts,
+  and `2>> story` adds the complaint to it, which the program doesn't prevent.

@@ -24,6 +24,14 @@ data Outputs {
 Command is cli.Cli
 Outputs is cli.Cli { out as "-o --out FILE", report as "-r --report FILE" }
 
+table Stream | title: Str {
+  stdout     | "standard output"
+  stderr     | "standard error"
+}
+
+// Where an output goes. Saving replaces a file, and printing adds to what's in the stream.
+type Target = saved(cli.File) | printed(Stream)
+
 type Failure = bad_input(lines: List<Text>) | unusable_file(Text) | write_failed(Text)
 
 // Nothing else can change a file.
@@ -52,65 +60,105 @@ fn read_marks(story: Story, files: [cli.File]) -> List<Mark> {
   all_marks
 }
 
-fn check_apart(output: cli.File?, others: [cli.File]) {
-  claim if succeeds and output is some(target) {
+fn Target.of(option: cli.File?, usual: Stream) -> Target {
+  file = option else return :printed(usual)
+  match file.text() {
+    "/dev/stdout" | "/dev/fd/1" => :printed(:stdout)
+    "/dev/stderr" | "/dev/fd/2" => :printed(:stderr)
+    else => :saved(file)
+  }
+}
+
+fn Target.path(self) -> Path {
+  match self {
+    :saved(file) => file.path()
+    :printed(:stdout) => "/dev/stdout"
+    :printed(:stderr) => "/dev/stderr"
+  }
+}
+
+fn Target.title(self) -> Str {
+  match self {
+    :saved(file) => file.text()
+    :printed(stream) => stream.title
+  }
+}
+
+fn Target.replaced_files(self) -> List<cli.File> {
+  if self is :saved(file) { [file] } else { [] }
+}
+
+// A stream counts if the shell sent it to a file, but one terminal can serve for input and output.
+fn check_apart(target: Target, others: [cli.File]) {
+  claim if succeeds and target is :saved(file) {
     every other in others {
       any io.is_same_file(a, b) returned false {
-        identical(a, target.path()) and identical(b, other.path())
+        identical(a, file.path()) and identical(b, other.path())
       }
     }
   }
 
-  file = output else return
+  if target is :printed(_) and not is_regular_file(target.path()) { return }
   for other in others {
-    is_same = io.is_same_file(file.path(), other.path()) catch e {
+    is_same = io.is_same_file(target.path(), other.path()) catch e {
       fail Failure.unusable_file(e.unquoted())
     }
 
-    if is_same or file.text() == other.text() {
-      fail Failure.unusable_file("writing {file.text()} would overwrite {other.text()}")
+    if is_same or (target is :saved(file) and file.text() == other.text()) {
+      fail Failure.unusable_file("writing {target.title()} would overwrite {other.text()}")
     }
   }
 }
 
-fn save_or_print(file: cli.File?, text: Str) {
-  claim before io.save_or_print(path, _) { identical(path, file?.path()) }
-  claim if succeeds { io.save_or_print returned _ }
-
-  io.save_or_print(file?.path(), add => add(text)) catch e {
-    fail Failure.write_failed(e.unquoted())
-  }
+fn is_regular_file(path: Path) -> Bool {
+  stat = io.stat(path) catch e { fail Failure.unusable_file(e.unquoted()) }
+  stat?.kind == :file
 }
 
-fn print_on_stderr(text: Str) {
-  if Stderr.write(text) is :failed(reason) {
-    fail Failure.write_failed(io.error("standard error", reason).unquoted())
+fn save_or_print(target: Target, text: Str) {
+  claim before io.save_or_print(path, _) {
+    if target is :saved(file) { identical(path, file.path()) } else { path is none }
   }
+
+  claim if succeeds and target is :printed(:stderr) { Stderr.write returned :done }
+  claim if succeeds and target is not :printed(:stderr) { io.save_or_print returned _ }
+
+  if target is :printed(:stderr) {
+    if Stderr.write(text) is :failed(reason) {
+      fail Failure.write_failed("standard error: {reason}")
+    }
+
+    return
+  }
+
+  out: Path? = if target is :saved(file) { file.path() } else { none }
+  io.save_or_print(out, add => add(text)) catch e { fail Failure.write_failed(e.unquoted()) }
 }
 
 fn run_merge(story_file: cli.File, mark_files: [cli.File], outputs: Outputs) {
-  // No file is saved until it's been found to be none of the inputs.
+  // Nothing is written until its target has been found to be none of the inputs.
   claim before save_or_print(target, _) {
-    target is none or any check_apart(output, others) returned _ {
-      identical(output, target) and ([story_file] + mark_files).is_prefix_of(others)
+    any check_apart(checked, others) returned _ {
+      identical(checked, target) and ([story_file] + mark_files).is_prefix_of(others)
     }
   }
 
   // It only succeeds if the copy and the report were both written.
   claim if succeeds {
-    any save_or_print(target, _) returned _ { identical(target, outputs.out) }
+    any save_or_print(target, _) returned _ { identical(target, Target.of(outputs.out, :stdout)) }
   }
 
-  claim if succeeds and outputs.report is not none {
-    any save_or_print(target, _) returned _ { identical(target, outputs.report) }
+  claim if succeeds {
+    any save_or_print(target, _) returned _ {
+      identical(target, Target.of(outputs.report, :stderr))
+    }
   }
 
-  claim if succeeds and outputs.report is none { Stderr.write returned :done }
-
-  var in_use: List<cli.File> = [story_file] + mark_files
-  check_apart(outputs.report, in_use)
-  if outputs.report is some(file) { in_use.push(file) }
-  check_apart(outputs.out, in_use)
+  inputs: List<cli.File> = [story_file] + mark_files
+  copy_target = Target.of(outputs.out, :stdout)
+  report_target = Target.of(outputs.report, :stderr)
+  check_apart(copy_target, inputs + report_target.replaced_files())
+  check_apart(report_target, inputs + copy_target.replaced_files())
 
   story = Story(read_text(story_file))
   merged = merge.merge(story, read_marks(story, mark_files))
@@ -118,21 +166,24 @@ fn run_merge(story_file: cli.File, mark_files: [cli.File], outputs: Outputs) {
   summary = report.write(story, merged)
 
   // The report is saved first, so that there's never a new copy without one.
-  if outputs.report is some(file) {
-    save_or_print(file, summary)
-    check_apart(outputs.out, [file])  // Two names for a new file only match once it exists.
+  if outputs.report is not none {
+    save_or_print(report_target, summary)
+
+    // Two names for a new file only match once it exists.
+    check_apart(copy_target, report_target.replaced_files())
   }
 
-  save_or_print(outputs.out, annotated)
-  if outputs.report is none { print_on_stderr(summary) }
+  save_or_print(copy_target, annotated)
+  if outputs.report is none { save_or_print(report_target, summary) }
 }
 
 fn run_reject(file: cli.File) {
-  claim before save_or_print(target, _) { target is none }
+  claim before save_or_print(target, _) { target is :printed(_) }
 
+  check_apart(:printed(:stdout), [file])
   annotated = read_text(file)
   text = critic.reject_all(annotated) catch e { fail Failure.bad_input(["{file.text()}, {e}"]) }
-  save_or_print(none, text)
+  save_or_print(:printed(:stdout), text)
 }
 
 fn run(command: Command) {
