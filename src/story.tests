@@ -37,6 +37,12 @@ test "a quote only matches part of a letter if it matches nowhere else" {
   expect Story("está").find("esta").is_empty()
 }
 
+test "a quote that splits a letter is found however its other letters are spelled" {
+  expect Story("el\r\ncafe\u{301}").find("el\ncafe")
+    == [Selection { ..whole(0, 7), after: "\u{301}" }]
+  expect Story("ma\u{301}s te\u{301}, más te\u{301}").find("más te").size == 2
+}
+
 expect Story("jajaja").find("jaja") == [whole(0, 4), whole(2, 6)]
 expect Story("").find("a").is_empty()
 
