@@ -57,3 +57,42 @@ test "a selection is the characters asked for, inside whole letters" (text: Text
   selection = story.select(start, end)
   expect story.passage(selection.span) == "{selection.before}{wanted}{selection.after}"
 }
+
+// Returns each selection that isn't empty, in order, with what it reads as.
+fn all_selections(story: Story) -> List<(Selection, Text)> {
+  characters = story.text.char_list()
+  var selections = List<(Selection, Text)>()
+  for start in 0..characters.size {
+    var selected = ""
+    for last in start..characters.size {
+      selected.push_char(characters[last])
+      selections.push((story.select(start, last + 1), unicode.nfc(selected.replace("\r\n", "\n"))))
+    }
+  }
+
+  selections
+}
+
+const scraps: List<Text> = ["e", "é", "e\u{301}", "\n", "\r\n", "👍🏽"]
+
+test "any spelling of any selection finds just the places that read the same" {
+  for a in scraps {
+    for b in scraps {
+      for c in scraps {
+        for d in scraps { expect_to_find_all(Story("{a}{b}{c}{d}")) }
+      }
+    }
+  }
+}
+
+fn expect_to_find_all(story: Story) {
+  // To start at the LF of a CR LF reads the same as to start at its CR, and isn't another place.
+  selections = all_selections(story).filter(each => each.0.before != "\r")
+  for (_, reading) in selections {
+    alike = selections.filter(each => each.1 == reading).map(each => each.0)
+    unsplit = alike.filter(each => not each.splits_a_letter())
+    for quote in [reading, unicode.nfd(reading), reading.replace("\n", "\r\n")] {
+      expect story.find(quote) == if unsplit.is_empty() { alike } else { unsplit }
+    }
+  }
+}
