@@ -19,7 +19,8 @@
 - A letter is a Unicode grapheme. A suggestion that's widened to whole letters still makes just the
   change that was asked for, and one that would put a loose accent on a letter takes in both.
 - A quote matches however its accents and line ends are encoded. It only matches part of a letter if
-  it matches whole letters nowhere. Offsets don't count a byte-order mark, which the copy keeps.
+  it matches whole letters nowhere, and that part has to be encoded as in the story.
+- Offsets don't count a byte-order mark, which the copy keeps.
 - Suggestions are identical if they overlap and leave the story reading the same, however much each
   reader selected. So are neighbors that only insert the same text. The change covers them all.
 - Suggestions conflict if they share a letter, if one inserts inside another, or if both insert at

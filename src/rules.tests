@@ -71,6 +71,14 @@ fn stretches(text: Str, offsets: [Int], is_wanted: fn(Str) -> Bool) -> List<(Int
   found
 }
 
+// The quote has the very bytes of each letter that the stretch splits. Its LF is a whole line end.
+fn has_parts_of(quote: Str, text: Str, start: Int, end: Int) -> Bool {
+  inner = edges_of(text).filter(edge => start <= edge <= end)
+  quote.starts_with(text[start..inner.first() else end])
+    and quote.ends_with(text[(inner.last() else start)..end])
+    and not (text[..start].ends_with("\r") and text[start..].starts_with("\n"))
+}
+
 fn draw_place(edit rng: random.Rng, text: Str) -> Place {
   offsets = unicode.char_indices(text).map(((at, _)) => Int(at)) + [text.size]
   first = rng.below(offsets.size)
@@ -81,10 +89,11 @@ fn draw_place(edit rng: random.Rng, text: Str) -> Place {
     return Place { start: offsets[first], end: offsets[last], fields }
   }
 
-  // A quote of whole letters may be spelled in any way. Any other has to be exact.
+  // Whole letters may be spelled in any way, but part of one has to be exact.
   whole = stretches(text, edges_of(text), each => standard(each) == standard(selected))
   (found, quote) = if whole.is_empty() {
-    (stretches(text, offsets, each => each == selected), "{selected}")
+    alike = stretches(text, offsets, each => standard(each) == standard(selected))
+    (alike.filter(((start, end)) => has_parts_of(selected, text, start, end)), "{selected}")
   } else {
     spellings: List<Text> = [selected, standard(selected), unicode.nfd(selected)]
     (whole, pick(edit rng, spellings.filter(each => standard(each) == standard(selected))))

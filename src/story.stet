@@ -163,22 +163,55 @@ fn Story.select_bytes(self, start: Size, end: Size) -> Selection {
   }
 }
 
-// Returns each place where the quote appears as whole letters, however they're spelled. If there's
-// none, returns the places where it appears with part of a letter.
+// Returns each place where the quote appears as whole letters. If there's none, returns the places
+// where it appears with part of a letter. Either way, whole letters match however they're spelled.
 pub fn Story.find(self, quote: Str) -> List<Selection> {
   require not quote.is_empty()
   claim every each in result { each.span.end <= @letter_count() }
 
+  whole = @find_whole_letters(quote)
+  if whole.is_empty() { @find_with_parts(quote) } else { whole.map(span => Selection { span }) }
+}
+
+fn Story.find_whole_letters(self, quote: Str) -> List<Span> {
+  require not quote.is_empty()
+  claim every span in result { span.end <= @letter_count() }
+
   wanted = standard_spelling(quote)
-  var found = List<Selection>()
+  var found = List<Span>()
   for at in occurrences(@standard, wanted) {
     start = @letter_at_standard_byte(at) else continue
     end = @letter_at_standard_byte(at + wanted.size) else continue
-    found.push(Selection { span: Span { start, end } })
+    found.push(Span { start, end })
   }
 
-  if not found.is_empty() { return found }
-  occurrences(@text, quote).map(at => @select_bytes(at, at + quote.size))
+  found
+}
+
+// The quote's first letter, its last or both may be parts, which have to match byte for byte.
+fn Story.find_with_parts(self, quote: Str) -> List<Selection> {
+  claim every each in result { each.span.end <= @letter_count() }
+
+  // These include the places where the quote has no whole letter.
+  var ranges: List<(Size, Size)> = occurrences(@text, quote).map(at => (at, at + quote.size))
+  first = unicode.first_graphemes(quote, 1)
+  last = quote[unicode.grapheme_start(quote, quote.size - 1)..]
+  for (head, tail) in [(first, ""), ("", last), (first, last)] {
+    if head.size + tail.size >= quote.size { continue }
+    for span in @find_whole_letters(quote[head.size..quote.size - tail.size]) {
+      start = @edges[span.start].byte
+      end = @edges[span.end].byte
+      if @text[..start].ends_with(head) and @text[end..].starts_with(tail) {
+        ranges.push((start - head.size, end + tail.size))
+      }
+    }
+  }
+
+  ranges.sort()
+  ranges.dedup()
+
+  // A place that starts at the LF of a CR LF has also been found from its CR.
+  ranges.map(((start, end)) => @select_bytes(start, end)).filter(each => each.before != "\r")
 }
 
 fn Story.letter_at_standard_byte(self, byte: Int) -> Size? {
