@@ -66,6 +66,10 @@ test "a passage of 60 letters is quoted whole, and a tab is shown as a space" {
     == "#1 Ana (f) « {"x".repeat(59)}» at 1:1"
 }
 
+test "a lone CR is shown as a line break" {
+  expect reported("a\rb", [suggestion("Ana", 0, 3, "a\rb")]).contains("«a¶b» at 1:1")
+}
+
 test "every mark of a long workshop is listed, with the number of its own conflict" {
   marks = List.filled_by(400, i => suggestion("Ana", i / 2, i / 2 + 1, "{i}"))
   paragraphs = List.filled_by(400, i => {
