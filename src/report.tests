@@ -70,6 +70,18 @@ test "a lone CR is shown as a line break" {
   expect reported("a\rb", [suggestion("Ana", 0, 3, "a\rb")]).contains("«a¶b» at 1:1")
 }
 
+test "just what starts a new line is shown as ¶, and nothing can control the terminal" {
+  for code in 0..0x3000 {
+    character = Char.of(u32(code)) else panic("it's below the surrogates")
+    text = "a{character}b"
+    story = Story(text)
+    heading = reported(text, [suggestion("Ana", 0, story.letter_count(), text)]).lines()[2]
+    is_line_break = story.position(story.letter_count()).starts_with("2:")
+    expect heading.contains("«a¶b»") == (is_line_break or character == '¶')
+    expect not heading.char_list().any(each => each.is_unsafe_to_print())
+  }
+}
+
 test "every mark of a long workshop is listed, with the number of its own conflict" {
   marks = List.filled_by(400, i => suggestion("Ana", i / 2, i / 2 + 1, "{i}"))
   paragraphs = List.filled_by(400, i => {
