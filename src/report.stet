@@ -147,5 +147,6 @@ fn excerpt(story: Story, span: Span) -> Text {
 
 // Readers' text mustn't add lines to the report, or control the terminal that shows it.
 fn one_line(text: Str) -> Text {
-  printf.replace_control_chars(text.replace("\r\n", "¶").replace("\n", "¶").replace("\t", " "))
+  unbroken = text.replace("\r\n", "¶").replace("\n", "¶").replace("\r", "¶")
+  printf.replace_control_chars(unbroken.replace("\t", " "))
 }
