@@ -11,7 +11,8 @@ alternative, and reports every anchor that it widened, divided or demoted.
 
 `merge` prints the copy if there's no `-o`, and prints the report on standard error if there's no
 `-r`. `reject` prints a copy with every suggestion rejected. The exit code is 1 for a mistake in the
-marks or the markup, 2 for a wrong command line or a file that can't be read, and 3 if a write fails.
+marks or the markup, 2 for a wrong command line, a file that can't be read or an output that would
+overwrite an input or the other output, and 3 if a write fails.
 
 ## What goes in
 The story is UTF-8 text. The marks are in any number of JSON files, such as
@@ -48,11 +49,13 @@ they've been placed in the story, and from the letters and spellings that the Un
 |-|-|-|
 | 1 | Rejecting every suggestion in the copy gives back the story, byte for byte, whatever text it or the marks hold. That's so for `reject`, and for CriticMarkup as [src/markup.stet](src/markup.stet) defines it. | That the command reads and saves those very bytes. |
 | 2 | The story is cut into pieces that never overlap and leave nothing out. Each change is one whole piece. | That each marked piece is written as one highlight or change, or in parts if it looks like markup. |
-| 3 | Reading and merging keep every mark once, with its writer, comment and replies, on pieces that cover all of its passage. The copy has each thread, under its writer's name and with every reply, and only a backslash can differ. | Finding the passage from a quote or offsets. That a thread is written just once and right after its piece, that later pieces point back to it, and where backslashes go. |
+| 3 | Reading a file and merging keep every mark once, with its writer, comment and replies, on pieces that cover all of its passage. The copy has each thread, under its writer's name and with every reply, and only a backslash can differ. | Gathering the marks of all the files. Finding the passage from a quote or offsets. That a thread is written just once and right after its piece, that later pieces point back to it, and where backslashes go. |
 | 4 | Taking in a loose accent doesn't alter the change that a suggestion makes. | That letters are kept whole, and that widening a selection of half a letter doesn't alter it either. |
-| 5 | Overlapping suggestions that would change the story in different ways all become comments, in one conflict. Those that would change it in the same way are joined, and share one fate. A suggestion that changes something stands, unless it or one that's joined with it has a rival. Accepting everything makes just the changes that stand, and each is byte for byte what one of its readers asked for, and reads as the others asked. | That neighbors which insert the same text are joined, how a demoted suggestion is quoted, and that separate conflicts get separate numbers. |
-| 6 | A mark's findings say `widened`, `divided`, `demoted` or `joined` if that was done to it, and otherwise don't. | Noticing that a selection split a letter, that no piece is counted twice, and writing the findings out. |
-| 7 | A file is only saved after the system has said that it's neither the story nor a reader's file, and nothing else changes a file. Another program could still swap them in between. | Links, keeping the copy and the report apart, and replacing a file whole or not at all. |
+| 5 | Overlapping suggestions that would change the story in different ways all become comments, in one conflict. Those that overlap and would change it in the same way are joined, and share one fate. A suggestion that changes something stands, unless it or one that's joined with it has a rival. Accepting everything makes just the changes that stand, and each is byte for byte what one of its readers asked for, and reads as the others asked. | That a suggestion gets its text from `replace`, that neighbors which insert the same text are joined, how a demoted suggestion is quoted, and that separate conflicts get separate numbers. |
+| 6 | A mark's findings say `widened`, `divided`, `demoted` or `joined` if that was done to it, and otherwise don't. The first of a joined group doesn't say `joined`. | Noticing that a selection split a letter, that no piece is counted twice, and writing the findings out. |
+| 7 | A file is only saved after the system has said that it's neither the story nor a reader's file, and the program opens no other file to write. Another program could still swap them in between. | That `-o` and `-r` choose the right files. Links, output that the shell sends to a file, keeping the copy and the report apart, and replacing a file whole or not at all. |
+
+It's proved that `merge` only succeeds if the writes of both the copy and the report did.
 
 It's also proved that merging, and writing the copy and the report, never panic on marks that were
 read. That doesn't cover running out of memory, or of stack on nested replies, which is tested at
