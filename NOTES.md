@@ -4,6 +4,21 @@
 - **Which formats?** SPEC.md names neither editor. Readers' marks come in as JSON, and the copy goes
   out as CriticMarkup, a plain-text format that allows one highlight or suggestion on any stretch.
 - **Which language?** The few words that the program adds are in English, like SPEC.md.
+- **Is the same edit on separate passages one suggestion?** In "la casa", «la» → «la vieja» and
+  «casa» → «vieja casa» both stand, so accepting both gives "la vieja vieja casa". Two readers who
+  each delete one "muy" of "muy muy" delete both. They could be joined, but then nobody could delete
+  two words of "no no no" with two marks.
+- **Should neighbors that add text at one spot conflict?** «casa» → «casa,» and a ";" inserted after
+  "casa" both stand, and accepting both gives "casa,;". They could be demoted, but then so would
+  «casa» → «casas» and a comma after it.
+- **Should a quote match part of a letter?** Where "café" has a separate accent, the quote "cafe" is
+  placed on it and the accent stays, so → "bar" gives "baŕ". The report says that it was widened.
+  It could be refused, as it is where "é" is one code point.
+- **Should offsets need a quote beside them?** Offsets alone that were counted in another draft, or
+  in UTF-16, land on the wrong text with no warning.
+- **Should a file that's named twice be refused?** All of its comments appear twice.
+- **Does your editor take marks that cross paragraphs, and empty comments?** The copy can have both.
+  If it doesn't, marks would have to be divided at each paragraph.
 
 ## Rules that must always hold
 1. Rejecting all suggestions gives back my story, character for character.
@@ -24,10 +39,11 @@
 - Suggestions are identical if they overlap and leave the story reading the same, however much each
   reader selected. So are neighbors that only insert the same text. The change covers them all.
 - Suggestions conflict if they share a letter, if one inserts inside another, or if both insert at
-  one point. That goes for two by the same reader too, and votes don't settle it. Neighbors don't
-  conflict, but where two are joined, an insertion between them is inside their change.
-- A demoted suggestion stays on its own passage. One that changes nothing is demoted too, and
-  conflicts with no other.
+  one point with nothing selected. That goes for two by the same reader too, and votes don't settle
+  it. Neighbors don't conflict, but where two are joined, an insertion between them is inside their
+  change.
+- A demoted suggestion stays on its own passage. One that changes nothing is demoted too, but
+  conflicts with no other, and is widened as a comment is.
 - A change is never divided for a comment's sake. A comment that starts or ends inside a change is
   widened to take in all of it, and is attached to it there.
 - Comments are never joined, even if they're identical. One on the whole story goes at its end.
