@@ -126,3 +126,84 @@ test "reject gives back the story" with scenarios {
     expect run_command("reject copy") == refusal(1, `copy, line 1: {== has no ==}`)
   })
 }
+
+// Merges a story with a file for each reader, given as their name and the JSON of their marks.
+fn run_workshop(text: Str, readers: [(Str, Str)]) -> CommandResult {
+  write_file("story", text)
+  for (writer, written) in readers {
+    write_file(writer, "\{\"writer\":\"{writer}\",\"marks\":[{written}]}")
+  }
+
+  ran = run_command("merge story {readers.map(reader => reader.0).join(" ")}")
+  expect ran.exit_code == 0
+  ran
+}
+
+test "a doubled word is deleted once, whichever of the two each reader deleted" with scenarios {
+  with_tool(() => {
+    first = `{"quote":"de ","occurrence":1,"replace":""}`
+    second = `{"quote":"de ","occurrence":2,"replace":"","comment":"Repetido.",`
+      + `"replies":[{"writer":"Eva","text":"Sí."}]}`
+    ran = run_workshop("Salió de de la casa.\n", [("Ana", first), ("Luis", second)])
+    expect ran.stdout
+      == `Salió {~~de de ~>de ~~}{>>#1 Ana suggests this<<}`
+        + `{>>#2 Luis suggests this: Repetido.<<}{>>↳ Eva: Sí.<<}`
+        + "la casa.\n"
+    expect ran.stderr == """
+      2 marks: 2 widened, 0 divided, 0 demoted, 1 joined
+
+      #1 Ana (Ana, mark 1) «de » at 1:7
+        widened to match an identical suggestion: «de de » at 1:7
+
+      #2 Luis (Luis, mark 1) «de » at 1:10
+        widened to match an identical suggestion: «de de » at 1:7
+        joined with #1 Ana
+
+      """
+  })
+}
+
+const la_vieja = ("Ana", `{"quote":"la","replace":"la vieja"}`)
+const vieja_casa = ("Luis", `{"quote":"casa","replace":"vieja casa"}`)
+
+test "a word that's added from either side is added once, and a comment takes it in"
+    with scenarios {
+  with_tool(() => {
+    eva = ("Eva", `{"quote":"casa.","comment":"¿Cuál?"}`)
+    expect run_workshop("Vio la casa.\n", [la_vieja, vieja_casa, eva]).stdout
+      == `Vio {~~la casa~>la vieja casa~~}{>>#1 Ana suggests this<<}{>>#2 Luis suggests this<<}`
+        + `{>>#3 Eva: ¿Cuál?<<}{==.==}{>>continues #3 Eva<<}`
+        + "\n"
+  })
+}
+
+test "a different suggestion between two identical ones demotes all three" with scenarios {
+  with_tool(() => {
+    eva = ("Eva", `{"start":6,"end":7,"quote":" ","replace":" otra "}`)
+    expect run_workshop("Vio la casa.\n", [la_vieja, vieja_casa, eva]).stdout
+      == `Vio {==la==}{>>#1 Ana suggests «la» → «la vieja» (conflict 1)<<}`
+        + `{== ==}{>>#2 Eva suggests « » → « otra » (conflict 1)<<}`
+        + `{==casa==}{>>#3 Luis suggests «casa» → «vieja casa» (conflict 1)<<}`
+        + ".\n"
+  })
+}
+
+test "one reader's identical suggestions are joined too" with scenarios {
+  with_tool(() => {
+    both = `{"quote":"no ","occurrence":1,"replace":""},{"quote":"no ","occurrence":3,"replace":""}`
+    expect run_workshop("Dijo no no no y se fue.\n", [("Ana", both)]).stdout
+      == `Dijo {~~no no no ~>no no ~~}{>>#1 Ana suggests this<<}{>>#2 Ana suggests this<<}`
+        + "y se fue.\n"
+  })
+}
+
+test "the same correction in two places is two suggestions" with scenarios {
+  with_tool(() => {
+    first = `{"quote":"mas","occurrence":1,"replace":"más"}`
+    second = `{"quote":"mas","occurrence":2,"replace":"más"}`
+    expect run_workshop("Quiso mas y mas.\n", [("Ana", first), ("Luis", second)]).stdout
+      == `Quiso {~~mas~>más~~}{>>#1 Ana suggests this<<} y `
+        + `{~~mas~>más~~}{>>#2 Luis suggests this<<}`
+        + ".\n"
+  })
+}
