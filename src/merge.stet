@@ -8,7 +8,7 @@ import ./marks { Mark, are_in }
 import ./proposals { Proposal }
 import ./span { Span }
 import ./story { Story }
-import ./wishes { carries_out }
+import ./wishes { carries_out, wish }
 
 pub type Fate =
   | comment
@@ -59,6 +59,9 @@ pub fn merge(story: Story, unsorted: [Mark]) -> Merged {
 
   // Two suggestions that clash only both stand if they're one and the same change.
   claim changes_are_apart(result.entries)
+
+  // However many readers ask for an edit, and whatever they selected, at most one change makes it.
+  claim make_no_edit_twice(story, result.entries)
 
   // The changes are just the suggestions that stand, as their readers asked, each on one piece.
   claim are_changes_for(result.changes, story, result.entries)
@@ -145,6 +148,16 @@ spec fn changes_are_apart(entries: [Entry]) -> Bool {
   every a in entries {
     every b in entries {
       if a.fate is :change and b.fate is :change and a.mark.span.clashes_with(b.mark.span) {
+        a.span == b.span
+      }
+    }
+  }
+}
+
+spec fn make_no_edit_twice(story: Story, entries: [Entry]) -> Bool {
+  every a in entries {
+    every b in entries {
+      if a.fate is :change and b.fate is :change and wish(story, a.mark) == wish(story, b.mark) {
         a.span == b.span
       }
     }

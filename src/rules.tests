@@ -79,10 +79,11 @@ fn has_parts_of(quote: Str, text: Str, start: Int, end: Int) -> Bool {
     and not (text[..start].ends_with("\r") and text[start..].starts_with("\n"))
 }
 
-fn draw_place(edit rng: random.Rng, text: Str) -> Place {
+// The length is in code points, and is cut short where the story ends.
+fn draw_place(edit rng: random.Rng, text: Str, length: Int? = none) -> Place {
   offsets = unicode.char_indices(text).map(((at, _)) => Int(at)) + [text.size]
   first = rng.below(offsets.size)
-  last = first + rng.below(min(offsets.size - first, 5))
+  last = min(first + (length else rng.below(min(offsets.size - first, 5))), offsets.size - 1)
   selected = text[offsets[first]..offsets[last]]
   if selected.is_empty() or rng.below(2) == 0 {
     fields = "\"start\":{first},\"end\":{last},"
@@ -239,40 +240,16 @@ fn overlap(a: Rewrite, b: Rewrite) -> Bool {
   (a.start == b.start and a.end == b.end) or (a.start < b.end and b.start < a.end)
 }
 
-fn only_inserts(before: [u8], after: [u8]) -> Bool {
-  for at in 0..=before.size {
-    if after.starts_with(before[..at]) and after[at..].ends_with(before[at..]) { return true }
-  }
-
-  false
-}
-
-fn are_identical(text: Str, a: Rewrite, b: Rewrite) -> Bool {
-  are_neighbors = a.end == b.start or b.end == a.start
-  a.outcome == b.outcome
-    and (overlap(a, b) or (are_neighbors and only_inserts(standard(text), a.outcome)))
-}
-
-// Returns the rewrites in groups of those that are identical, directly or through others.
+// Returns the rewrites in groups of those that leave the story reading the same.
 fn groups_of(text: Str, wishes: [Wish]) -> List<List<Rewrite>> {
-  var groups = List<List<Rewrite>>()
+  var groups = Map<Text, List<Rewrite>>()
   for wish in wishes {
     outcome = wish.outcome(text) else continue
     (start, end) = whole_letters(text, wish, edges_of(text))
-    rewrite = Rewrite { writer: wish.writer, start, end, outcome }
-    var joined: List<Rewrite> = [rewrite], apart = List<List<Rewrite>>()
-    for group in groups {
-      if group.any(each => are_identical(text, each, rewrite)) {
-        joined += group
-      } else {
-        apart.push(group)
-      }
-    }
-
-    groups = apart + [joined]
+    groups.get_or_insert(outcome, []).push(Rewrite { writer: wish.writer, start, end, outcome })
   }
 
-  groups
+  groups.values()
 }
 
 // Returns the one change that covers the whole group.
@@ -297,12 +274,39 @@ fn try_workshop(seed: Int, has_signs: Bool) {
     text.add(pick(edit rng, letters) + scribble(edit rng, has_signs))
   }
 
-  edges = edges_of(text)
   var wishes = List<Wish>()
   for number in 0..rng.below(7) {
     wishes.push(draw_wish(edit rng, text, has_signs, "W{number}"))
   }
 
+  expect_rules(text, wishes)
+}
+
+// The story repeats a word, and most of its readers want it once less or once more, so they ask for
+// the same edit in different places.
+fn try_stammer(seed: Int) {
+  var rng = random.new(seed), word = "", text = pick(edit rng, letters)
+  for _ in 0..=rng.below(3) { word.add(pick(edit rng, letters)) }
+  for _ in 0..2 + rng.below(3) { text.add(pick(edit rng, [word, standard(word)])) }
+  text.add(pick(edit rng, letters))
+
+  var wishes = List<Wish>()
+  times = if rng.below(2) == 0 { 0 } else { 2 }
+  for number in 0..2 + rng.below(3) {
+    var wish = draw_wish(edit rng, text, has_signs: false, writer: "W{number}")
+    if rng.below(5) > 0 {
+      wish.place = draw_place(edit rng, text, word.char_count())
+      wish.replacement = text[wish.place.start..wish.place.end].repeat(times)
+    }
+
+    wishes.push(wish)
+  }
+
+  expect_rules(text, wishes)
+}
+
+fn expect_rules(text: Str, wishes: [Wish]) {
+  edges = edges_of(text)
   story = Story(text)
   file = `{"marks":[` + wishes.map(as_json).join(",") + "]}"
   merged = merge.merge(story, marks.read(story, "f", file))
@@ -310,6 +314,10 @@ fn try_workshop(seed: Int, has_signs: Bool) {
   expect rejected == text
   expect spots.all(spot => edges.has(spot.start) and edges.has(spot.end))
   expect spots.all(spot => not spot.comments.is_empty())
+
+  // No two changes in the copy make the same edit.
+  outcomes = spots.filter_map(spot => rewritten(text, spot.start, spot.end, try spot.replacement))
+  expect Set.of(outcomes).size == outcomes.size
 
   paragraphs = report.write(story, merged).split_text("\n\n").map(each => "{each}")
   groups = groups_of(text, wishes)
@@ -394,3 +402,7 @@ test "and for those whose text looks like CriticMarkup" {
 }
 
 test "and for any other" (seed: u32, has_signs: Bool) { try_workshop(seed, has_signs) }
+
+test "the rules hold where readers ask for one edit in different places" {
+  for seed in 0..1500 { try_stammer(seed) }
+}
