@@ -4,10 +4,6 @@
 - **Which formats?** SPEC.md names neither editor. Readers' marks come in as JSON, and the copy goes
   out as CriticMarkup, a plain-text format that allows one highlight or suggestion on any stretch.
 - **Which language?** The few words that the program adds are in English, like SPEC.md.
-- **Is the same edit on separate passages one suggestion?** In "la casa", «la» → «la vieja» and
-  «casa» → «vieja casa» both stand, so accepting both gives "la vieja vieja casa". Two readers who
-  each delete one "muy" of "muy muy" delete both. They could be joined, but then nobody could delete
-  two words of "no no no" with two marks.
 - **Should neighbors that add text at one spot conflict?** «casa» → «casa,» and a ";" inserted after
   "casa" both stand, and accepting both gives "casa,;". They could be demoted, but then so would
   «casa» → «casas» and a comma after it.
@@ -29,6 +25,9 @@
    conflicts with mine, it stays a suggestion.
 6. The report tells me of every anchor that was widened, divided or demoted.
 7. The story and the readers' files are never overwritten.
+8. However many readers ask for the same edit, and whatever each of them selected, the copy makes
+   that edit once at most.
+9. Accepting a joined change alone leaves the story reading just as each of its readers asked.
 
 ## Other rules
 - A letter is a Unicode grapheme. A suggestion that's widened to whole letters still makes just the
@@ -36,12 +35,13 @@
 - A quote matches however its accents and line ends are encoded. It only matches part of a letter if
   it matches whole letters nowhere, and that part has to be encoded as in the story.
 - Offsets don't count a byte-order mark, which the copy keeps.
-- Suggestions are identical if they overlap and leave the story reading the same, however much each
-  reader selected. So are neighbors that only insert the same text. The change covers them all.
+- Suggestions that change something are identical if each, accepted alone, leaves the story reading
+  the same, wherever their passages are and whoever made them. Spaces count, but not how accents and
+  line ends are encoded. They're joined into one change, from the first start to the last end.
 - Suggestions conflict if they share a letter, if one inserts inside another, or if both insert at
   one point with nothing selected. That goes for two by the same reader too, and votes don't settle
-  it. Neighbors don't conflict, but where two are joined, an insertion between them is inside their
-  change.
+  it. Neighbors don't conflict. But all that's between joined suggestions is inside their change, so
+  a different suggestion there conflicts with them.
 - A demoted suggestion stays on its own passage. One that changes nothing is demoted too, but
   conflicts with no other, and is widened as a comment is.
 - A change is never divided for a comment's sake. A comment that starts or ends inside a change is

@@ -41,6 +41,14 @@ and its later pieces say `continues #1 Ana`. Competing suggestions look like thi
 
     {==vacío==}{>>#5 Ana suggests «vacío» → «fantasma» (conflict 1): Más inquietante.<<}{>>#6 Luis suggests «vacío» → «sin nadie» (conflict 1)<<}
 
+Suggestions that would each leave the story reading the same are joined, and their edit is made
+once. If Ana deletes the first "de " of "Salió de de la casa" and Luis the second, the copy has:
+
+    Salió {~~de de ~>de ~~}{>>#1 Ana suggests this<<}{>>#2 Luis suggests this<<}la casa
+
+That goes for one reader's marks too, so two marks that each delete a "no " of "no no no" delete
+only one. To delete two words, use one mark that covers both.
+
 ## How sure it is
 The numbers are those of the rules in [NOTES.md](NOTES.md). The proofs start from the marks once
 they've been placed in the story, and from the letters and spellings that the Unicode library gives.
@@ -51,9 +59,11 @@ they've been placed in the story, and from the letters and spellings that the Un
 | 2 | The story is cut into pieces that never overlap and leave nothing out. Each change is one whole piece. | That each marked piece is written as one highlight or change, or in parts if it looks like markup. |
 | 3 | Reading a file and merging keep every mark once, with its writer, comment and replies, on pieces that cover all of its passage. The copy has each thread, under its writer's name and with every reply, and only a backslash can differ. | Gathering the marks of all the files. Finding the passage from a quote or offsets. That a thread is written just once and right after its piece, that later pieces point back to it, and where backslashes go. |
 | 4 | Taking in a loose accent doesn't alter the change that a suggestion makes. | That letters are kept whole, and that widening a selection of half a letter doesn't alter it either. |
-| 5 | Overlapping suggestions that would change the story in different ways all become comments, in one conflict. Those that overlap and would change it in the same way are joined, and share one fate. A suggestion that changes something stands, unless it or one that's joined with it has a rival. Accepting everything makes just the changes that stand, and each is byte for byte what one of its readers asked for, and reads as the others asked. | That a suggestion gets its text from `replace`, that neighbors which insert the same text are joined, how a demoted suggestion is quoted, and that separate conflicts get separate numbers. |
+| 5 | Overlapping suggestions that would change the story in different ways all become comments, in one conflict. A different suggestion between two identical ones is in one conflict with them. A suggestion that changes something stands, unless it or one that's joined with it has a rival. Accepting everything makes just the changes that stand, and each is byte for byte what one of its readers asked for. | That a suggestion gets its text from `replace`, how a demoted suggestion is quoted, and that separate conflicts get separate numbers. |
 | 6 | A mark's findings say `widened`, `divided`, `demoted` or `joined` if that was done to it, and otherwise don't. The first of a joined group doesn't say `joined`. | Noticing that a selection split a letter, that no piece is counted twice, and writing the findings out. |
 | 7 | A file is only saved after the system has said that it's neither the story nor a reader's file, and the program opens no other file to write. Another program could still swap them in between. | That `-o` and `-r` choose the right files. Links, output that the shell sends to a file, keeping the copy and the report apart, and replacing a file whole or not at all. |
+| 8 | Suggestions that would change the story in the same way are joined, wherever they are, and share one fate. If they stand, they're one change, from their first start to their last end. | That the standard spelling of a story, taken letter by letter, is that of the whole text. |
+| 9 | A joined change gives the very text that one of its readers asked for, and that reader's suggestion reads the same as each of the others'. | The same as for rule 8. |
 
 It's proved that `merge` only succeeds if the writes of both the copy and the report did.
 

@@ -9,6 +9,7 @@ pub spec fn are_fair(story: Story, entries: [Entry]) -> Bool {
   opaque
   fates_fit_marks(story, entries)
     and has_no_favorite(story, entries)
+    and demotes_all_rivals(story, entries)
     and demotes_only_rivals(story, entries)
     and joins_the_identical(story, entries)
 }
@@ -52,6 +53,19 @@ pub spec fn contests(story: Story, entries: [Entry], a: Size, b: Size, c: Size) 
     and entries[a].mark.span.clashes_with(entries[b].mark.span.hull(entries[c].mark.span))
 }
 
+// So a different suggestion between two identical ones is in one conflict with them.
+pub spec fn demotes_all_rivals(story: Story, entries: [Entry]) -> Bool {
+  every a in 0..entries.size {
+    every b in 0..entries.size {
+      every c in 0..entries.size {
+        if contests(story, entries, a, b, c) {
+          entries[a].fate is :conflict(_) and entries[a].fate == entries[b].fate
+        }
+      }
+    }
+  }
+}
+
 // The entry, or one that's joined with it, is on either side of a contest.
 pub spec fn has_rival(story: Story, entries: [Entry], i: Size) -> Bool {
   opaque
@@ -71,27 +85,12 @@ pub spec fn demotes_only_rivals(story: Story, entries: [Entry]) -> Bool {
   }
 }
 
-// The entry, or one that's joined with it, has this letter in its passage.
-pub spec fn has_marked(entries: [Entry], i: Size, letter: Int) -> Bool {
-  opaque
-  any j, other in entries {
-    are_joined(entries, i, j) and other.mark.span.has_letter(letter)
-  }
-}
-
-// Suggestions that want the same of the same text are joined. Those that are joined want the same,
-// share one fate, and have no letter between them that none of them marked.
+// Suggestions are joined just when they want the same change, and then they share one fate.
 pub spec fn joins_the_identical(story: Story, entries: [Entry]) -> Bool {
   every i, a in entries {
     every j, b in entries {
-      agree = wish(story, a.mark) == wish(story, b.mark)
-      if are_joined(entries, i, j) {
-        agree
-          and a.fate == b.fate
-          and every letter in a.mark.span.end..b.mark.span.start { has_marked(entries, i, letter) }
-      } else {
-        not (agree and changes_something(story, a.mark) and a.mark.span.clashes_with(b.mark.span))
-      }
+      agree = changes_something(story, a.mark) and wish(story, a.mark) == wish(story, b.mark)
+      are_joined(entries, i, j) == (i == j or agree) and (if agree { a.fate == b.fate })
     }
   }
 }

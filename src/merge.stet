@@ -111,7 +111,7 @@ pub fn merge(story: Story, unsorted: [Mark]) -> Merged {
 }
 
 // A change's text is byte for byte what one of its readers asked for, and all of them are joined,
-// so it reads as each of them asked. It takes up no letter that none of them marked.
+// so it reads as each of them asked. It runs from their first start to their last end.
 spec fn are_changes_for(changes: Map<Span, Text>, story: Story, entries: [Entry]) -> Bool {
   opaque
   (every span, text in changes {
@@ -126,10 +126,19 @@ spec fn are_changes_for(changes: Map<Span, Text>, story: Story, entries: [Entry]
             fairness.are_joined(entries, i, j)
               == (other.fate is :change and other.span == entry.span)
           })
-          and every letter in entry.span.start..entry.span.end {
-            fairness.has_marked(entries, i, letter)
-          }
+          and has_marked_ends(entries, i, entry.span)
       }
+    }
+}
+
+// The span starts where one of the marks that are joined with the entry does, and ends likewise.
+spec fn has_marked_ends(entries: [Entry], i: Size, span: Span) -> Bool {
+  opaque
+  (any j, other in entries {
+    fairness.are_joined(entries, i, j) and other.mark.span.start == span.start
+  })
+    and any j, other in entries {
+      fairness.are_joined(entries, i, j) and other.mark.span.end == span.end
     }
 }
 

@@ -52,3 +52,27 @@ test "an insertion where two joined neighbors meet is inside their change" {
   ])
   expect result.fates() == [:conflict(1), :conflict(1), :conflict(1)]
 }
+
+// Ana and Luis both add "muy " before "negro", and leave the space between them unmarked.
+fn merged_with_joined_pair(mark: Mark) -> Merged {
+  merged([suggestion("Ana", 3, 7, "gato muy"), suggestion("Luis", 8, 13, "muy negro"), mark])
+}
+
+test "a comment between identical suggestions takes in their change" {
+  result = merged_with_joined_pair(each(comment("Eva", 7, 8), suggestion("Eva", 7, 8, " ")))
+  expect result.changes == Map.of_pairs([(span(3, 13), "gato muy negro")])
+  expect result.spans() == [span(3, 13), span(3, 13), span(3, 13)]
+}
+
+test "an insertion between identical suggestions conflicts with them" {
+  at = each(7, 8)
+  result = merged_with_joined_pair(suggestion("Eva", at, at, ","))
+  expect result.fates() == [:conflict(1), :conflict(1), :conflict(1)]
+  expect result.spans() == [span(3, 7), span(at, at), span(8, 13)]
+}
+
+test "one at either end of their change is only a neighbor" {
+  at = each(3, 13)
+  expect merged_with_joined_pair(suggestion("Eva", at, at, ",")).fates()
+    == [:change, :change, :change]
+}

@@ -1,7 +1,7 @@
 // Joins identical suggestions.
 part proofs/proposals
 
-import ./conflicts { Footprint, overlap }
+import ./conflicts { Footprint }
 import ./marks { Mark, are_in }
 import ./span { Span }
 import ./story { Story, standard_spelling }
@@ -34,8 +34,8 @@ pub fn collect(story: Story, marks: [Mark]) -> List<Proposal> {
   // Each suggestion that changes something is in exactly one.
   claim leave_none_out(result, story, marks), share_no_mark(result)
 
-  // None that should be joined are left apart, to become each other's rivals.
-  claim differ_where_they_overlap(result, story, marks)
+  // No identical suggestions are left apart, wherever their passages are.
+  claim all_differ(result, story, marks)
 
   claim every j in 0..result.size {
     every i in 0..j { result[i].footprint.first <= result[j].footprint.first }
@@ -86,7 +86,7 @@ fn one_for_each(story: Story, marks: [Mark]) -> List<Proposal> {
   separate
 }
 
-// The proposals come in the order of their spans, so each can only join the latest with its effect.
+// The proposals come in the order of their spans, and each joins the first that has its effect.
 fn join(story: Story, marks: [Mark], take separate: List<Proposal>) -> List<Proposal> {
   proved require are_in(story, marks)
   proved require every each in separate {
@@ -107,16 +107,9 @@ fn join(story: Story, marks: [Mark], take separate: List<Proposal>) -> List<Prop
     any each in result { each.marks.has(one.marks[0]) }
   }
 
-  claim share_no_mark(result)
-  claim every j in 0..result.size {
-    every i in 0..j {
-      if result[i].wish(story, marks) == result[j].wish(story, marks) {
-        result[i].footprint.last < result[j].footprint.first
-      }
-    }
-  }
+  claim share_no_mark(result), all_differ(result, story, marks)
 
-  var joined = List<Proposal>(), latest = Map<Effect, Size>()
+  var joined = List<Proposal>(), index_of = Map<Effect, Size>()
 
   // This has the effect of each one in `joined`.
   spec var effects = List<Effect>()
@@ -139,23 +132,14 @@ fn join(story: Story, marks: [Mark], take separate: List<Proposal>) -> List<Prop
       effects[j].turns(story.standard, joined[j].wish(story, marks))
     }
 
-    invariant every effect, at in latest { at < joined.size and effects[at] == effect }
-    invariant every j in 0..joined.size { latest.get(effects[j]) is some(at) and j <= at }
-    invariant every j in 0..joined.size {
-      effects[j].removed == 0 or joined[j].footprint.last < 2 * joined[j].span.end
-    }
-
-    invariant every j in 0..joined.size {
-      every i in 0..j {
-        if effects[i] == effects[j] { joined[i].footprint.last < 2 * joined[j].span.start }
-      }
-    }
+    invariant every effect, at in index_of { at < joined.size and effects[at] == effect }
+    invariant every j in 0..joined.size { index_of.get(effects[j]) == j }
 
     effect = effect_of(story, proposal.span, proposal.replacement)
-    if latest.get(effect) is some(at) and is_same_place(joined[at].span, proposal.span, effect) {
+    if index_of.get(effect) is some(at) {
       joined[at].absorb(story, proposal)
     } else {
-      latest[effect] = joined.size
+      index_of[effect] = joined.size
       joined.push(proposal)
       spec effects = effects + [effect]
     }
@@ -164,14 +148,7 @@ fn join(story: Story, marks: [Mark], take separate: List<Proposal>) -> List<Prop
   joined
 }
 
-// Having the same effect isn't enough, since deleting the first "no " of "no no no" and deleting
-// the second are two suggestions. But a comma inserted after "casa" is the same as "casa" →
-// "casa,".
-fn is_same_place(a: Span, b: Span, effect: Effect) -> Bool {
-  touch = a.start <= b.end and b.start <= a.end
-  a.clashes_with(b) or (touch and effect.removed == 0)
-}
-
+// The edit is already in the replacement, so the rest of the wider span keeps the author's text.
 fn Proposal.absorb(edit self, story: Story, later: Proposal) {
   require @span.start <= later.span.start
   claim story.rewritten(@span, @replacement) == story.rewritten(old @span, old @replacement)
@@ -188,7 +165,6 @@ fn Proposal.absorb(edit self, story: Story, later: Proposal) {
 
 fn effect_of(story: Story, span: Span, typed: Str) -> Effect {
   claim result.turns(story.standard, story.reading(span, typed))
-  claim if span.is_point() { result.removed == 0 }
 
   start = story.standard_offset(span.start)
   end = story.standard_offset(span.end)
@@ -252,40 +228,18 @@ pub spec fn Proposal.stands_for(self, marks: [Mark]) -> Bool {
   }
 }
 
-// And it takes up no more than they do.
+// And it runs from the first of them to the last, and no further.
 pub spec fn Proposal.is_snug(self, marks: [Mark]) -> Bool {
   (every index in @marks { index < marks.size })
     and (any index in @marks { Footprint.of(marks[index].span).first == @footprint.first })
     and (any index in @marks { Footprint.of(marks[index].span).last == @footprint.last })
     and 2 * @span.start <= @footprint.first <= Footprint.of(@span).first
     and Footprint.of(@span).last <= @footprint.last <= 2 * @span.end
-    and every letter in @span.start..@span.end {
-      any index in @marks { marks[index].span.has_letter(letter) }
-    }
-}
-
-// Marks that are only neighbors are joined only if they just insert something.
-spec fn Proposal.hangs_together(self, story: Story, marks: [Mark]) -> Bool {
-  only_inserts(story.standard, @wish(story, marks)) or every gap in @span.start + 1..@span.end {
-    any index in @marks {
-      index < marks.size and marks[index].span.start < gap < marks[index].span.end
-    }
-  }
-}
-
-spec fn only_inserts(before: [u8], after: [u8]) -> Bool {
-  opaque
-  before.size <= after.size and any at in 0..before.size + 1 {
-    after[..at] == before[..at] and after[after.size - before.size + at..] == before[at..]
-  }
 }
 
 pub spec fn are_sound(proposals: [Proposal], story: Story, marks: [Mark]) -> Bool {
   every each in proposals {
-    each.speaks_for(story, marks)
-      and each.stands_for(marks)
-      and each.is_snug(marks)
-      and each.hangs_together(story, marks)
+    each.speaks_for(story, marks) and each.stands_for(marks) and each.is_snug(marks)
   }
 }
 
@@ -305,12 +259,10 @@ pub spec fn leave_none_out(proposals: [Proposal], story: Story, marks: [Mark]) -
   }
 }
 
-pub spec fn differ_where_they_overlap(proposals: [Proposal], story: Story, marks: [Mark]) -> Bool {
+pub spec fn all_differ(proposals: [Proposal], story: Story, marks: [Mark]) -> Bool {
   every j in 0..proposals.size {
     every i in 0..j {
-      if overlap(proposals[i].footprint, proposals[j].footprint) {
-        proposals[i].wish(story, marks) != proposals[j].wish(story, marks)
-      }
+      proposals[i].wish(story, marks) != proposals[j].wish(story, marks)
     }
   }
 }

@@ -18,10 +18,19 @@ test "the same rewrite is joined, however much was selected" {
   expect joined("muy muy", (0, 4, ""), (3, 7, "")) == [(span(0, 7), "muy", [0, 1])]
 }
 
+test "the same rewrite is joined, whether the passages touch or lie apart" {
+  expect joined("no no no", (0, 3, ""), (3, 6, "")) == [(span(0, 6), "no ", [0, 1])]
+  expect joined("no no no", (5, 8, ""), (0, 3, "")) == [(span(0, 8), "no no", [1, 0])]
+  expect joined("acion", (1, 1, "c"), (2, 2, "c")) == [(span(1, 2), "cc", [0, 1])]
+  expect joined("té te\u{301} ya", (0, 3, ""), (3, 6, "")) == [(span(0, 6), "te\u{301} ", [0, 1])]
+}
+
 test "different rewrites aren't joined, and nor are deletions of separate words" {
   expect joined("un te", (3, 5, "té"), (3, 5, "mate")).size == 2
-  expect joined("no no no", (0, 3, ""), (3, 6, "")).size == 2
+  expect joined("no y no va", (0, 3, ""), (5, 8, "")).size == 2
 }
+
+test "spaces count in comparing" { expect joined("de de la", (0, 2, ""), (3, 5, "")).size == 2 }
 
 test "comments, and suggestions that change nothing, propose nothing" {
   expect collect(Story("ab"), [comment("Ana", 0, 1), suggestion("Ana", 0, 1, "a")]).is_empty()

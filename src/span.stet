@@ -6,8 +6,6 @@ pub fn Span.is_point(self) -> Bool { @start == @end }
 
 pub spec fn Span.holds(self, other: Span) -> Bool { @start <= other.start and other.end <= @end }
 
-pub spec fn Span.has_letter(self, letter: Int) -> Bool { @start <= letter < @end }
-
 // The point has letters of the span on both sides.
 pub spec fn Span.surrounds(self, point: Int) -> Bool { @start < point < @end }
 

@@ -44,7 +44,7 @@ spec fn come_from(
   proposals.are_sound(proposed, story, marks)
     and proposals.leave_none_out(proposed, story, marks)
     and proposals.share_no_mark(proposed)
-    and proposals.differ_where_they_overlap(proposed, story, marks)
+    and proposals.all_differ(proposed, story, marks)
     and are_settled(entries, marks, proposed, numbers, proposed.size)
     and every p in 0..proposed.size {
       (every q in 0..proposed.size {
@@ -83,10 +83,7 @@ proof fn settling_is_fair(
     overlapping_proposals_are_rivals(story, entries, marks, a, b)
   }
 
-  prove every proposal in proposed { is_all_marked(entries, proposal) } by {
-    snug_is_all_marked(entries, marks, proposal)
-  }
-
+  prove fairness.demotes_all_rivals(story, entries)
   prove fairness.joins_the_identical(story, entries)
 }
 
@@ -127,17 +124,9 @@ proof fn overlapping_proposals_are_rivals(
   }
 }
 
-spec fn is_all_marked(entries: [Entry], proposal: Proposal) -> Bool {
-  every i in proposal.marks {
-    every letter in proposal.span.start..proposal.span.end {
-      fairness.has_marked(entries, i, letter)
-    }
-  }
-}
-
-proof fn snug_is_all_marked(entries: [Entry], marks: [Mark], proposal: Proposal) {
+proof fn snug_has_marked_ends(entries: [Entry], marks: [Mark], proposal: Proposal) {
   require are_entries_for(entries, marks), proposal.is_snug(marks), is_group(entries, proposal)
-  claim is_all_marked(entries, proposal)
+  claim every i in proposal.marks { has_marked_ends(entries, i, proposal.span) }
 }
 
 // The changes are those of the first `done` proposals that are in no conflict.
@@ -173,8 +162,10 @@ proof fn changes_are_those_that_stand(
 
   prove are_entries_for(entries, marks)
   prove every proposal in proposed { is_group(entries, proposal) }
-  prove every proposal in proposed { is_all_marked(entries, proposal) } by {
-    snug_is_all_marked(entries, marks, proposal)
+  prove every proposal in proposed {
+    every i in proposal.marks { has_marked_ends(entries, i, proposal.span) }
+  } by {
+    snug_has_marked_ends(entries, marks, proposal)
   }
 }
 
@@ -200,8 +191,6 @@ proof fn widening_keeps_fates(
   }
 
   prove every i in 0..after.size {
-    every letter: Size {
-      if fairness.has_marked(before, i, letter) { fairness.has_marked(after, i, letter) }
-    }
+    if has_marked_ends(before, i, before[i].span) { has_marked_ends(after, i, before[i].span) }
   }
 }

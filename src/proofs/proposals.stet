@@ -38,13 +38,3 @@ proof fn effects_tell_readings_apart(
 
   claim (a == b) == (after_a == after_b)
 }
-
-proof fn removing_nothing_only_inserts(before: [u8], effect: Effect, after: [u8]) {
-  about effect.turns(before, after)
-
-  require effect.turns(before, after), effect.removed == 0
-
-  claim only_inserts(before, after)
-
-  prove after[after.size - before.size + effect.at..] == before[effect.at..]
-}
