@@ -22,9 +22,10 @@ pub fn write(story: Story, merged: Merged) -> Text {
   claim never panics
 
   parts = parts_of(merged)
+  with_signs = parts_with_signs(story, merged)
   var body = "", counts = Map.of(Action.all, action => (action, 0))
   for index, entry in merged.entries {
-    findings = findings_on(story, merged, entry, parts[index])
+    findings = findings_on(story, merged, entry, parts[index], with_signs)
     if findings.is_empty() { continue }
     heading = "{merged.label(index)} ({entry.mark.source}) {excerpt(story, entry.mark.span)}"
     body.add("\n{one_line(heading)}\n")
@@ -67,13 +68,42 @@ fn parts_of(merged: Merged) -> List<List<Span>> {
   parts
 }
 
+// Many marks can share one long piece, as joined suggestions do, so each piece is searched once.
+fn parts_with_signs(story: Story, merged: Merged) -> Set<Span> {
+  proved require merged.fits(story)
+  claim never panics
+  claim every piece in merged.pieces {
+    piece.anchors.is_empty() or result.has(piece.span) == holds_sign(story, merged, piece.span)
+  }
+
+  var found = Set<Span>()
+  for piece in merged.pieces {
+    invariant every span in found {
+      span.end <= story.letter_count() and holds_sign(story, merged, span)
+    }
+
+    if not piece.anchors.is_empty() and holds_sign(story, merged, piece.span) {
+      found.add(piece.span)
+    }
+  }
+
+  found
+}
+
 spec fn lists(findings: [Finding], action: Action) -> Bool {
   any finding in findings { finding.action == action }
 }
 
-fn findings_on(story: Story, merged: Merged, entry: Entry, parts: [Span]) -> List<Finding> {
+fn findings_on(
+  story: Story,
+  merged: Merged,
+  entry: Entry,
+  parts: [Span],
+  with_signs: Set<Span>,
+) -> List<Finding> {
   proved require merged.fits(story), merged.entries.has(entry)
   proved require every part in parts { part.end <= story.letter_count() }
+  proved require every part in parts { with_signs.has(part) == holds_sign(story, merged, part) }
   claim never panics
 
   // All that was done to the anchor is found, and nothing that wasn't.
@@ -103,7 +133,7 @@ fn findings_on(story: Story, merged: Merged, entry: Entry, parts: [Span]) -> Lis
     findings.push(Finding { action: :divided, detail: "into {parts.size} parts: {listed}" })
   }
 
-  if parts.any(part => holds_sign(story, merged, part)) {
+  if parts.any(part => with_signs.has(part)) {
     findings.push(Finding { action: :divided, detail: "where its text looks like CriticMarkup" })
   }
 
