@@ -207,3 +207,25 @@ test "the same correction in two places is two suggestions" with scenarios {
         + ".\n"
   })
 }
+
+test "a file that's named twice is refused, and nothing is written" with scenarios {
+  with_tool(() => {
+    outputs = each("", " -o copy -r report")
+    expect run_command("merge story ana ./ana{outputs}")
+      == refusal(2, "ana is named twice, the second time as ./ana")
+    expect run_command("merge story ana luis ana{outputs}") == refusal(2, "ana is named twice")
+    expect read_file("copy") is none and read_file("report") is none
+  })
+}
+
+test "two files with the same contents are both read" with scenarios {
+  with_tool(() => {
+    written = `{"writer":"Ana","marks":[{"quote":"casa","comment":"¿Cuál?"}]}`
+    write_file("story", "Vio la casa.\n")
+    write_file("ana", written)
+    write_file("otra", written)
+    ran = run_command("merge story ana otra")
+    expect ran.exit_code == 0
+    expect ran.stdout == `Vio la {==casa==}{>>#1 Ana: ¿Cuál?<<}{>>#2 Ana: ¿Cuál?<<}` + ".\n"
+  })
+}
