@@ -52,6 +52,8 @@
 - Text that looks like CriticMarkup, such as `{++` or `~>`, is written in parts, so that it's still
   exact. In unmarked text an empty comment separates them. In a comment, a backslash breaks the sign.
 - A highlight or a change may run across paragraphs, and a comment keeps its line breaks.
+- If one marks file is named more than once, by any path or link, the program says that it's named
+  twice, and writes no copy and no report. Separate files with the same contents are both read.
 - An unknown JSON field is an error, so that nothing is dropped unseen. So are replies that are
   nested deeper than the JSON reader allows, which is some 250 levels.
 - The report also lists joined suggestions. It gives places as line:column, in letters, shows a line

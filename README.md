@@ -11,8 +11,8 @@ alternative, and reports every anchor that it widened, divided or demoted.
 
 `merge` prints the copy if there's no `-o`, and prints the report on standard error if there's no
 `-r`. `reject` prints a copy with every suggestion rejected. The exit code is 1 for a mistake in the
-marks or the markup, 2 for a wrong command line, a file that can't be read or an output that would
-overwrite an input or the other output, and 3 if a write fails.
+marks or the markup, 2 for a wrong command line, a file that can't be read, a marks file that's
+named twice or an output that would overwrite an input or the other output, and 3 if a write fails.
 
 ## What goes in
 The story is UTF-8 text. The marks are in any number of JSON files, such as

@@ -43,10 +43,15 @@ fn read_text(file: cli.File) -> Text {
   io.read_text(file.path()) catch e { fail Failure.unusable_file(e.unquoted()) }
 }
 
+fn stat_of(path: Path) -> system.Stat? {
+  io.stat(path) catch e { fail Failure.unusable_file(e.unquoted()) }
+}
+
 // The files are read in the order of their names, so the command line's order favors nobody.
 fn read_marks(story: Story, files: [cli.File]) -> List<Mark> {
   claim if succeeds { marks.are_in(story, result) }
 
+  check_named_once(files)
   var all_marks = List<Mark>(), problems = List<Text>()
   for file in files.sorted_by(each => each.text()) {
     contents = read_text(file)
@@ -58,6 +63,20 @@ fn read_marks(story: Story, files: [cli.File]) -> List<Mark> {
 
   if not problems.is_empty() { fail Failure.bad_input(problems) }
   all_marks
+}
+
+// A file is known by its device and inode, which are the same by any path or link.
+fn check_named_once(files: [cli.File]) {
+  var names = Map<(Int, Int), Text>()
+  for file in files {
+    stat = stat_of(file.path()) else continue  // Reading it will say that it's missing.
+    if names.get((stat.device, stat.inode)) is some(name) {
+      alias = if name == file.text() { "" } else { ", the second time as {file.text()}" }
+      fail Failure.unusable_file("{name} is named twice{alias}")
+    }
+
+    names[(stat.device, stat.inode)] = file.text()
+  }
 }
 
 fn Target.of(option: cli.File?, usual: Stream) -> Target {
@@ -98,7 +117,7 @@ fn check_apart(target: Target, others: [cli.File]) {
     }
   }
 
-  if target is :printed(_) and not is_regular_file(target.path()) { return }
+  if target is :printed(_) and stat_of(target.path())?.kind != :file { return }
   for other in others {
     is_same = io.is_same_file(target.path(), other.path()) catch e {
       fail Failure.unusable_file(e.unquoted())
@@ -108,11 +127,6 @@ fn check_apart(target: Target, others: [cli.File]) {
       fail Failure.unusable_file("writing {target.title()} would overwrite {other.text()}")
     }
   }
-}
-
-fn is_regular_file(path: Path) -> Bool {
-  stat = io.stat(path) catch e { fail Failure.unusable_file(e.unquoted()) }
-  stat?.kind == :file
 }
 
 fn save_or_print(target: Target, text: Str) {
