@@ -1,20 +1,9 @@
 # Notes
 
 ## Open questions
-- **Which formats?** SPEC.md names neither editor. Readers' marks come in as JSON, and the copy goes
-  out as CriticMarkup, a plain-text format that allows one highlight or suggestion on any stretch.
-- **Which language?** The few words that the program adds are in English, like SPEC.md.
-- **Should neighbors that add text at one spot conflict?** «casa» → «casa,» and a ";" inserted after
-  "casa" both stand, and accepting both gives "casa,;". They could be demoted, but then so would
-  «casa» → «casas» and a comma after it.
-- **Should a quote match part of a letter?** Where "café" has a separate accent, the quote "cafe" is
-  placed on it and the accent stays, so → "bar" gives "baŕ". The report says that it was widened.
-  It could be refused, as it is where "é" is one code point.
-- **Should offsets need a quote beside them?** Offsets alone that were counted in another draft, or
-  in UTF-16, land on the wrong text with no warning.
-- **Should a file that's named twice be refused?** All of its comments appear twice.
-- **Does your editor take marks that cross paragraphs, and empty comments?** The copy can have both.
-  If it doesn't, marks would have to be divided at each paragraph.
+- **Is a fix the same edit when its mark also changes something else?** In "Salió de de la casa",
+  «Salió de » → «Salí » and deleting the second "de " leave different stories, so they're taken as
+  neighbors that want different things. Both stand, and accepting both gives "Salí la casa".
 
 ## Rules that must always hold
 1. Rejecting all suggestions gives back my story, character for character.
@@ -30,18 +19,21 @@
 9. Accepting a joined change alone leaves the story reading just as each of its readers asked.
 
 ## Other rules
+- The words that the program adds are in English.
 - A letter is a Unicode grapheme. A suggestion that's widened to whole letters still makes just the
   change that was asked for, and one that would put a loose accent on a letter takes in both.
 - A quote matches however its accents and line ends are encoded. It only matches part of a letter if
-  it matches whole letters nowhere, and that part has to be encoded as in the story.
+  it matches whole letters nowhere, and that part has to be encoded as in the story. It's then reported
+  as widened, and the rest of the letter stays, so "cafe" → "bar" can turn "café" into "baŕ".
 - Offsets don't count a byte-order mark, which the copy keeps.
 - Suggestions that change something are identical if each, accepted alone, leaves the story reading
   the same, wherever their passages are and whoever made them. Spaces count, but not how accents and
   line ends are encoded. They're joined into one change, from the first start to the last end.
 - Suggestions conflict if they share a letter, if one inserts inside another, or if both insert at
   one point with nothing selected. That goes for two by the same reader too, and votes don't settle
-  it. Neighbors don't conflict. But all that's between joined suggestions is inside their change, so
-  a different suggestion there conflicts with them.
+  it. Neighbors that want different things both stand, even if both add text at one spot, as in
+  "casa,;". But all that's between joined suggestions is inside their change, so a different
+  suggestion there conflicts with them.
 - A demoted suggestion stays on its own passage. One that changes nothing is demoted too, but
   conflicts with no other, and is widened as a comment is.
 - A change is never divided for a comment's sake. A comment that starts or ends inside a change is

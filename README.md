@@ -34,6 +34,9 @@ The story is UTF-8 text. The marks are in any number of JSON files, such as
 
 If a mark can't be placed for sure, the program names it and writes nothing.
 
+Offsets need no `quote`, but give one if you can. Offsets that were counted in another draft, or in
+bytes or UTF-16 units, land on the wrong text with no warning. With a quote, the program notices.
+
 ## What comes out
 See [example/copy.md](example/copy.md) and [example/report.txt](example/report.txt). Each mark has
 the same number in both. Its thread is on the first piece of its passage, with `↳` before a reply,
@@ -62,10 +65,11 @@ they've been placed in the story, and from the letters and spellings that the Un
 | 5 | Overlapping suggestions that would change the story in different ways all become comments, in one conflict. A different suggestion between two identical ones is in one conflict with them. A suggestion that changes something stands, unless it or one that's joined with it has a rival. Accepting everything makes just the changes that stand, and each is byte for byte what one of its readers asked for. | That a suggestion gets its text from `replace`, how a demoted suggestion is quoted, and that separate conflicts get separate numbers. |
 | 6 | A mark's findings say `widened`, `divided`, `demoted` or `joined` if that was done to it, and otherwise don't. The first of a joined group doesn't say `joined`. | Noticing that a selection split a letter, that no piece is counted twice, and writing the findings out. |
 | 7 | A file is only saved after the system has said that it's neither the story nor a reader's file, and the program opens no other file to write. Another program could still swap them in between. | That `-o` and `-r` choose the right files. Links, output that the shell sends to a file, keeping the copy and the report apart, and replacing a file whole or not at all. |
-| 8 | Suggestions that would change the story in the same way are joined, wherever they are, and share one fate. If they stand, they're one change, from their first start to their last end. | That the standard spelling of a story, taken letter by letter, is that of the whole text. |
-| 9 | A joined change gives the very text that one of its readers asked for, and that reader's suggestion reads the same as each of the others'. | The same as for rule 8. |
+| 8 | Suggestions that would change the story in the same way are joined, wherever they are, and share one fate. If they stand, they're one change, from their first start to their last end. | That comparing stories a letter at a time, as the proofs do, finds all that differ only in how accents or line ends are encoded. |
+| 9 | A joined change gives the very text that one of its readers asked for, and that reader's suggestion reads the same as each of the others'. | That the story, read as a whole once the change is accepted, is what each of the others asked for. |
 
 It's proved that `merge` only succeeds if the writes of both the copy and the report did.
+Refusing a marks file that's named twice is only tested.
 
 It's also proved that merging, and writing the copy and the report, never panic on marks that were
 read. That doesn't cover running out of memory, or of stack on nested replies, which is tested at
@@ -73,6 +77,6 @@ read. That doesn't cover running out of memory, or of stack on nested replies, w
 the library finds a letter wherever there's text left.
 
 The tests compare thousands of generated workshops with a plain model, and read their copies with a
-parser of their own. Those have quotes, loose accents, nested replies, comments on the whole story
-and text that looks like CriticMarkup. A script runs a 2 MB story with 20,000 marks, which takes
-about a second. The copy hasn't been tried in a real CriticMarkup editor.
+parser of their own. Those have quotes, loose accents, repeated words, nested replies, comments on
+the whole story and text that looks like CriticMarkup. A script runs a 2 MB story with 20,000 marks,
+which takes about a second. The copy hasn't been tried in a real CriticMarkup editor.
