@@ -23,8 +23,8 @@
 - A letter is a Unicode grapheme. A suggestion that's widened to whole letters still makes just the
   change that was asked for, and one that would put a loose accent on a letter takes in both.
 - A quote matches however its accents and line ends are encoded. It only matches part of a letter if
-  it matches whole letters nowhere, and that part has to be encoded as in the story. It's then reported
-  as widened, and the rest of the letter stays, so "cafe" → "bar" can turn "café" into "baŕ".
+  it matches whole letters nowhere, and that part has to be encoded as in the story. It's then
+  reported as widened. The rest of the letter stays, so "cafe" → "bar" can turn "café" into "baŕ".
 - Offsets don't count a byte-order mark, which the copy keeps.
 - Suggestions that change something are identical if each, accepted alone, leaves the story reading
   the same, wherever their passages are and whoever made them. Spaces count, but not how accents and

@@ -35,7 +35,8 @@ The story is UTF-8 text. The marks are in any number of JSON files, such as
 If a mark can't be placed for sure, the program names it and writes nothing.
 
 Offsets need no `quote`, but give one if you can. Offsets that were counted in another draft, or in
-bytes or UTF-16 units, land on the wrong text with no warning. With a quote, the program notices.
+bytes or UTF-16 units, land on the wrong text with no warning. With a quote, they're refused unless
+the text there matches it.
 
 ## What comes out
 See [example/copy.md](example/copy.md) and [example/report.txt](example/report.txt). Each mark has
@@ -44,7 +45,7 @@ and its later pieces say `continues #1 Ana`. Competing suggestions look like thi
 
     {==vacío==}{>>#5 Ana suggests «vacío» → «fantasma» (conflict 1): Más inquietante.<<}{>>#6 Luis suggests «vacío» → «sin nadie» (conflict 1)<<}
 
-Suggestions that would each leave the story reading the same are joined, and their edit is made
+Suggestions that would each change the story into the same text are joined, and their edit is made
 once. If Ana deletes the first "de " of "Salió de de la casa" and Luis the second, the copy has:
 
     Salió {~~de de ~>de ~~}{>>#1 Ana suggests this<<}{>>#2 Luis suggests this<<}la casa
@@ -62,7 +63,7 @@ they've been placed in the story, and from the letters and spellings that the Un
 | 2 | The story is cut into pieces that never overlap and leave nothing out. Each change is one whole piece. | That each marked piece is written as one highlight or change, or in parts if it looks like markup. |
 | 3 | Reading a file and merging keep every mark once, with its writer, comment and replies, on pieces that cover all of its passage. The copy has each thread, under its writer's name and with every reply, and only a backslash can differ. | Gathering the marks of all the files. Finding the passage from a quote or offsets. That a thread is written just once and right after its piece, that later pieces point back to it, and where backslashes go. |
 | 4 | Taking in a loose accent doesn't alter the change that a suggestion makes. | That letters are kept whole, and that widening a selection of half a letter doesn't alter it either. |
-| 5 | Overlapping suggestions that would change the story in different ways all become comments, in one conflict. A different suggestion between two identical ones is in one conflict with them. A suggestion that changes something stands, unless it or one that's joined with it has a rival. Accepting everything makes just the changes that stand, and each is byte for byte what one of its readers asked for. | That a suggestion gets its text from `replace`, how a demoted suggestion is quoted, and that separate conflicts get separate numbers. |
+| 5 | Overlapping suggestions that would change the story in different ways all become comments, in one conflict. A suggestion of a different change between two identical ones is in one conflict with them. A suggestion that changes something stands, unless it or one that's joined with it has a rival. Accepting everything makes just the changes that stand, and each is byte for byte what one of its readers asked for. | That a suggestion gets its text from `replace`, how a demoted suggestion is quoted, and that separate conflicts get separate numbers. |
 | 6 | A mark's findings say `widened`, `divided`, `demoted` or `joined` if that was done to it, and otherwise don't. The first of a joined group doesn't say `joined`. | Noticing that a selection split a letter, that no piece is counted twice, and writing the findings out. |
 | 7 | A file is only saved after the system has said that it's neither the story nor a reader's file, and the program opens no other file to write. Another program could still swap them in between. | That `-o` and `-r` choose the right files. Links, output that the shell sends to a file, keeping the copy and the report apart, and replacing a file whole or not at all. |
 | 8 | Suggestions that would change the story in the same way are joined, wherever they are, and share one fate. If they stand, they're one change, from their first start to their last end. | That comparing stories a letter at a time, as the proofs do, finds all that differ only in how accents or line ends are encoded. |
