@@ -1,9 +1,9 @@
 # Notes
 
 ## Open questions
-- **Is a fix the same edit when its mark also changes something else?** In "Salió de de la casa",
-  «Salió de » → «Salí » and deleting the second "de " leave different stories, so they're taken as
-  neighbors that want different things. Both stand, and accepting both gives "Salí la casa".
+- **How should readers mark a story whose own text has an opener, such as `{++`?** In a marked copy
+  it's read as a tag, so even an untouched copy is refused. For now they can use JSON, or break it
+  with an empty comment, as in `{{>><<}++`.
 
 ## Rules that must always hold
 1. Rejecting all suggestions gives back my story, character for character.
@@ -17,6 +17,9 @@
 8. However many readers ask for the same edit, and whatever each of them selected, the copy makes
    that edit once at most.
 9. Accepting a joined change alone leaves the story reading just as each of its readers asked.
+10. Nothing that I marked or wrote in my copy is lost or misplaced: each mark is read at the very
+    place where I made it, with my words and its replies, or my file is refused.
+11. The same marks give the same merged copy, whether they come in a marked copy or in JSON.
 
 ## Other rules
 - The words that the program adds are in English.
@@ -29,6 +32,8 @@
 - Suggestions that change something are identical if each, accepted alone, leaves the story reading
   the same, wherever their passages are and whoever made them. Spaces count, but not how accents and
   line ends are encoded. They're joined into one change, from the first start to the last end.
+- A mark that makes a fix and also changes something else isn't identical to the fix alone, so the
+  two aren't joined, and both stand unless they conflict.
 - Suggestions conflict if they share a letter, if one inserts inside another, or if both insert at
   one point with nothing selected. That goes for two by the same reader too, and votes don't settle
   it. Neighbors that want different things both stand, even if both add text at one spot, as in
@@ -54,3 +59,29 @@
 - An output is refused if the shell has sent it to an input, or to the file that the other output
   replaces. Both may be printed to one place. `> story` empties the story before the program starts,
   and `2>> story` adds the complaint to it, which the program doesn't prevent.
+
+### Marked copies
+- A reader's file whose name ends in `.md` or `.txt`, in capitals or not, is a marked copy. Its
+  writer is the rest of its name, exactly and without folders, and can't be blank.
+- A row is a run of tags with nothing between them. A space or a line break ends it, even below the
+  story. An empty comment isn't there, but one that holds only a space is.
+- Changes that touch are one suggestion, and highlights that touch are one comment. The comment right
+  after them is theirs. A further one, even after just a reply, is a new mark on the same passage.
+- Any other comment is at its point, or on the whole story if it's below the last line that isn't
+  blank.
+- A reply answers the latest mark in its row, or that mark's latest reply with one arrow fewer, even
+  if a shallower reply came in between. Only the arrows that begin the comment, with nothing between
+  them, count. There's no limit on their number.
+- Spaces and tabs around a reply's name and after its colon are dropped. All else that a reader wrote
+  is kept as typed, with its own accents and line ends. That includes an opener inside a comment, and
+  any arrow after a substitution's first.
+- With its suggestions rejected, a copy has to read as the story, apart from how accents and line
+  ends (LF, CR LF or CR) are encoded, a byte-order mark, and line breaks added or lost at the very
+  end. A change or a highlight on or after an added line break is refused as a difference.
+- If a tag cuts through a letter, the rest of that letter is spelled as in the story. Where the
+  story's spelling can't be cut there, as with a one-character "é", it's spelled as in the copy.
+- Each faulty copy is named once, with the line of one fault: its first broken tag, or else its first
+  bad reply or comment that looks already merged (`#`, digits and a space), or else its first
+  difference. A copy that isn't UTF-8 can't be read, and exits with 2 like any such file.
+- A copy with no tags adds nothing, and that goes for the story itself, if it's named as a copy.
+- The report counts a copy's marks from the start of its file. Replies aren't counted.
