@@ -6,7 +6,7 @@ part proofs/critic
 
 import ./markup { closer_of, followed_by, is_braced, is_sign_at, opens, reads_as, resolved }
 
-table Tag      | opener: Str | closer: Str {
+pub table Tag  | opener: Str | closer: Str {
   insertion    | "\{++"      | "++}"
   deletion     | "\{--"      | "--}"
   substitution | "\{~~"      | "~~}"
@@ -204,4 +204,72 @@ pub fn reject_all(marked: Str) -> Text {
 
 fn malformed(before: Str, tag: Tag, missing: Str) -> Malformed {
   Malformed { line: before.count("\n") + 1, opener: tag.opener, missing }
+}
+
+// A tag, or all of the text between two tags.
+pub data Token {
+  at: Size,  // This is where its text starts in the file, after any opener.
+  tag: Tag?,
+  original: Str = "",  // This is what's left if it's rejected.
+  added: Str = "",     // This is what the reader wrote, as new text or as a comment.
+}
+
+// What's wrong with a reader's copy, and at which of its bytes.
+pub data Fault { at: Size, message: Text }
+
+// Cuts a reader's copy into its tags and the text between them.
+pub fn scan(marked: Str) -> List<Token> {
+  var tokens = List<Token>(), start = 0
+  while start < marked.size {
+    (token, end) = token_at(marked, start)
+    tokens.push(token)
+    start = end
+  }
+
+  tokens
+}
+
+// Also returns where the token ends.
+fn token_at(marked: Str, start: Size) -> (Token, Size) {
+  rest = marked[start..]
+  tag = opened_tag(rest) else {
+    size = find_opener(rest) else rest.size
+    return (Token { at: start, tag: none, original: rest[..size] }, start + size)
+  }
+
+  at = start + tag.opener.size
+  (inside, some(after)) = rest[tag.opener.size..].cut_text(tag.closer)
+    else fail Fault { at, message: "{tag.opener} has no {tag.closer}" }
+
+  if tag is not :comment and find_opener(inside) is some(inner) {
+    opener = inside[inner..inner + tag.opener.size]
+    line = line_at(marked, at + inner)
+    fail Fault { at, message: "{tag.opener} isn't closed before {opener} opens on line {line}" }
+  }
+
+  token = match tag {
+    :insertion | :comment => Token { at, tag, added: inside }
+    :deletion | :highlight => Token { at, tag, original: inside }
+    :substitution => {
+      (original, some(added)) = inside.cut_text(arrow)
+        else fail Fault { at, message: "{tag.opener} has no {arrow}" }
+      Token { at, tag, original, added }
+    }
+  }
+
+  (token, marked.size - after.size)
+}
+
+fn find_opener(text: [u8]) -> Size? {
+  for at in 0..text.size {
+    if opened_tag(text[at..]) is not none { return at }
+  }
+
+  none
+}
+
+// Returns the line that a byte is on. A line ends with an LF, a CR LF or a CR.
+pub fn line_at(marked: Str, at: Size) -> Int {
+  before = marked[..at]
+  1 + before.count("\n") + before.count("\r") - before.count("\r\n")
 }

@@ -49,3 +49,38 @@ fn expect_to_come_back(text: Str) {
   marked = [plain(text), comment(text), highlight(text), change(text, "x"), change("y", text)]
   expect reject_all(marked.join("")) == "{text}{text}{text}y"
 }
+
+test "a copy is cut into its tags and the text between them" {
+  expect scan(`{a} {==b==}{>>c<<}{++d++}{--e--}{~~f~>g~>h~~} --}`) == [
+    Token { at: 0, tag: none, original: `{a} ` },
+    Token { at: 7, tag: :highlight, original: "b" },
+    Token { at: 14, tag: :comment, added: "c" },
+    Token { at: 21, tag: :insertion, added: "d" },
+    Token { at: 28, tag: :deletion, original: "e" },
+    Token { at: 35, tag: :substitution, original: "f", added: "g~>h" },
+    Token { at: 45, tag: none, original: " --}" },
+  ]
+}
+
+test "a tag needs its closer, and a substitution its arrow" {
+  tag = each(Tag.all)
+  expect scan("a{tag.opener}b") fails Fault { at: 4, .. }
+  expect scan(`{++a--}`) fails Fault { at: 3, message: `{++ has no ++}` }
+  expect scan(`{~~a~~}~>`) fails Fault { at: 3, message: `{~~ has no ~>` }
+}
+
+test "only a comment may have an opener inside it" {
+  outer = each(Tag.all)
+  inside = "a~>b{each(Tag.all).opener}c"
+  marked = "{outer.opener}{inside}{outer.closer}"
+  if outer is :comment {
+    expect scan(marked) == [Token { at: 3, tag: :comment, added: inside }]
+  } else {
+    expect scan(marked) fails Fault { at: 3, .. }
+  }
+}
+
+expect scan("\{==a\n\r\n\r\{++b++}==}") fails Fault {
+  at: 3,
+  message: `{== isn't closed before {++ opens on line 4`,
+}
