@@ -3,7 +3,7 @@
 import unicode
 import ./span { Span }
 
-const byte_order_mark = "\u{feff}"
+pub const byte_order_mark = "\u{feff}"
 
 pub type Story {
   pub readonly text: Text,
@@ -50,6 +50,8 @@ pub spec fn spelled(text: [u8]) -> [u8] {
   unicode.nfc_spec(text.replace("\r\n", "\n"))
 }
 
+pub fn is_line_break(letter: Str) -> Bool { letter is "\n" | "\r\n" | "\r" }
+
 pub fn Story.new(text: Str) -> Story {
   claim result.text == text
 
@@ -66,7 +68,7 @@ pub fn Story.new(text: Str) -> Story {
     standard.add(standard_spelling(letter))
     edge.byte += letter.size
     edge.standard_byte = standard.size
-    if letter is "\n" | "\r\n" | "\r" {
+    if is_line_break(letter) {
       edge.line += 1
       edge.column = 1
     } else if is_visible {
@@ -115,6 +117,8 @@ pub fn Story.passage(self, span: Span) -> Str {
 
   @text[@edges[span.start].byte..@edges[span.end].byte]
 }
+
+pub fn Story.letter(self, index: Size) -> Str { @passage(Span { start: index, end: index + 1 }) }
 
 // Returns where a letter starts in `standard`.
 pub fn Story.standard_offset(self, letter: Size) -> Size { @edges[letter].standard_byte }
