@@ -44,14 +44,16 @@ fn Alignment.end(self) -> Difference {
   Difference { byte: @edges[@edges.size - 1], letter: @edges.size - 1 }
 }
 
-// Returns true if a line break that the story doesn't have comes before this byte of the text.
-pub fn Alignment.is_past_the_story(self, byte: Size) -> Bool { byte > @end().byte }
+// Returns true if this byte of the text is a whole letter or more beyond that place in the story.
+pub fn Alignment.is_past(self, story: Story, byte: Size, place: Size) -> Bool {
+  byte > @end().byte or @point(story, byte).span.start > place
+}
 
 // Selects in the story what these bytes select in the text.
 pub fn Alignment.select(self, story: Story, start: Size, end: Size) -> Selection {
   require start <= end
 
-  if @is_past_the_story(end) { fail @end() }
+  if end > @end().byte { fail @end() }
   first = @point(story, start)
   last = @point(story, end)
   Selection { span: first.span.hull(last.span), before: first.before, after: last.after }

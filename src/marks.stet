@@ -126,6 +126,12 @@ fn anchor(
     return general
   }
 
+  on_selection(story, general, selection, written.replace)
+}
+
+// Moves a comment on the whole story to what its reader selected. With a replacement for that, it
+// becomes a suggestion.
+pub fn on_selection(story: Story, general: Mark, selection: Selection, replacement: Text?) -> Mark {
   comment = Mark {
     ..general,
     kind: :comment,
@@ -133,7 +139,7 @@ fn anchor(
     split_a_letter: selection.splits_a_letter(),
   }
 
-  typed = written.replace else return comment
+  typed = replacement else return comment
   suggest(story, comment, "{selection.before}{typed}{selection.after}")
 }
 

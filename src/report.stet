@@ -176,7 +176,7 @@ fn excerpt(story: Story, span: Span) -> Text {
 }
 
 // Readers' text mustn't add lines to the report, or control the terminal that shows it.
-fn one_line(text: Str) -> Text {
+pub fn one_line(text: Str) -> Text {
   unbroken = text.replace("\r\n", "¶").replace("\n", "¶").replace("\r", "¶")
   printf.replace_control_chars(unbroken.replace("\t", " "))
 }

@@ -1,0 +1,111 @@
+// Reads a reader's own copy of the story, which they've marked in CriticMarkup.
+import unicode
+import ./alignment { Alignment, Difference }
+import ./critic { Fault, Token }
+import ./marks { Mark, Problems, Writer }
+import ./report { one_line }
+import ./rows { Note }
+import ./span { Span }
+import ./story { Story, byte_order_mark, is_line_break }
+
+// A difference is shown with the whole words that fit in this much on each side of it.
+const context_bytes = 40
+
+// Returns the file's name without its folders or its ending, or none if it isn't a marked copy.
+pub fn reader_of(file_name: Str) -> Str? {
+  (stem, some(ending)) = file_name.cut_last('.') else return none
+  if ending.lower_ascii() is not "md" | "txt" { return none }
+  stem.cut_last('/').1 else stem
+}
+
+// Returns all of the copy's marks, or fails. It never leaves one out.
+pub fn read(story: Story, file_name: Str, reader: Str, marked: Str) -> List<Mark> {
+  writer = Writer.of(reader)
+    else fail Problems { lines: ["{file_name}: the file's name leaves a blank writer"] }
+
+  marks_in(story, file_name, writer, marked) catch e {
+    fail Problems { lines: ["{file_name}, line {critic.line_at(marked, e.at)}: {e.message}"] }
+  }
+}
+
+fn marks_in(story: Story, file_name: Str, writer: Writer, marked: Str) -> List<Mark> {
+  tokens = critic.scan(marked)
+  notes = rows.gather(tokens)
+  rejected = tokens.map(token => token.original).join("")
+  place_all(story, alignment.align(story, rejected), file_name, writer, notes) catch difference {
+    fail Fault {
+      at: byte_in_file(tokens, difference.byte) else marked.size,
+      message: describe(story, rejected, difference),
+    }
+  }
+}
+
+fn place_all(
+  story: Story,
+  aligned: Alignment,
+  file_name: Str,
+  writer: Writer,
+  notes: [Note],
+) -> List<Mark> {
+  end = story.letter_count()
+  last_line_end = end_of_last_line(story)
+  var placed = List<Mark>()
+  for index, note in notes {
+    general = Mark {
+      source: "{file_name}, mark {index + 1}",
+      writer,
+      kind: :general_comment,
+      span: Span { start: end, end },
+      comment: note.comment,
+      replies: note.thread.nested(),
+    }
+
+    if note.form is :loose and aligned.is_past(story, note.start, last_line_end) {
+      placed.push(general)
+    } else {
+      selection = aligned.select(story, note.start, note.end)
+      replacement: Text? = if note.form is :change(typed) { typed } else { none }
+      placed.push(marks.on_selection(story, general, selection, replacement))
+    }
+  }
+
+  placed
+}
+
+// Returns where the last line that isn't blank ends, before its line break.
+fn end_of_last_line(story: Story) -> Size {
+  var end = story.letter_count()
+  for index in reverse 0..story.letter_count() {
+    letter = story.letter(index)
+    if not unicode.trim(letter).is_empty() { break }
+    if is_line_break(letter) { end = index }
+  }
+
+  end
+}
+
+// Finds a byte of the text that's left once the tokens are rejected. Returns none at its end.
+fn byte_in_file(tokens: [Token], byte: Size) -> Size? {
+  var remaining = byte
+  for token in tokens {
+    if remaining < token.original.size { return token.at + remaining }
+    remaining -= token.original.size
+  }
+
+  none
+}
+
+fn describe(story: Story, rejected: Str, difference: Difference) -> Text {
+  in_copy = words_around(rejected, difference.byte)
+  in_story = words_around(story.text, story.passage(Span { start: 0, end: difference.letter }).size)
+  position = story.position(difference.letter)
+  "«{in_copy}» differs from the story, which has «{in_story}» at {position}"
+}
+
+fn words_around(text: Str, at: Size) -> Text {
+  before = text[..at].last_bytes(context_bytes)
+  after = text[at..].first_bytes(context_bytes)
+  head = if before.size < at { "…{before.cut(' ').1 else before}" } else { "{before}" }
+  tail = if at + after.size < text.size { "{after.cut_last(' ').0}…" } else { "{after}" }
+  one_line("{head.trim_prefix(byte_order_mark)}{tail}")
+}
