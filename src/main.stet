@@ -2,6 +2,7 @@
 import cli
 import io
 import system
+import ./copies
 import ./critic
 import ./manuscript
 import ./marks { Mark }
@@ -55,7 +56,7 @@ fn read_marks(story: Story, files: [cli.File]) -> List<Mark> {
   var all_marks = List<Mark>(), problems = List<Text>()
   for file in files.sorted_by(each => each.text()) {
     contents = read_text(file)
-    all_marks.append(marks.read(story, file.text(), contents) catch e {
+    all_marks.append(marks_in(story, file.text(), contents) catch e {
       problems.extend(e.lines)
       continue
     })
@@ -63,6 +64,11 @@ fn read_marks(story: Story, files: [cli.File]) -> List<Mark> {
 
   if not problems.is_empty() { fail Failure.bad_input(problems) }
   all_marks
+}
+
+fn marks_in(story: Story, file_name: Str, contents: Str) -> List<Mark> {
+  reader = copies.reader_of(file_name) else return marks.read(story, file_name, contents)
+  copies.read(story, file_name, reader, contents)
 }
 
 // A file is known by its device and inode, which are the same by any path or link.

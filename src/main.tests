@@ -229,3 +229,146 @@ test "two files with the same contents are both read" with scenarios {
     expect ran.stdout == `Vio la {==casa==}{>>#1 Ana: ¿Cuál?<<}{>>#2 Ana: ¿Cuál?<<}` + ".\n"
   })
 }
+
+// Merges a story with the readers' files, given as their paths and contents.
+fn merge_files(text: Str, files: [(Str, Str)], options: Str = "") -> CommandResult {
+  write_file("cuento.txt", text)
+  for (path, contents) in files { write_file(path, contents) }
+  run_command("merge cuento.txt {files.map(file => "'{file.0}'").join(" ")} {options}")
+}
+
+test "marked copies are merged beside JSON files" with scenarios {
+  with_tool(() => {
+    first = "Salió \{--de --}de la casa. "
+      + "Pasaba un colectivo \{--vacío--}\{++fantasma++}\{>>Más inquietante.<<}.\n"
+    ran = merge_files("Salió de de la casa. Pasaba un colectivo vacío.\n", [
+      ("Ana.md", first),
+      (
+        "entregas/Luis.TXT",
+        "Salió de \{--de --}la \{++vieja ++}casa. Pasaba un colectivo vacío.\n",
+      ),
+      ("eva.json", `{"writer": "Eva", "marks": [{"quote": "vacío", "replace": "sin nadie"}]}`),
+    ])
+    expect ran.exit_code == 0 and ran.stderr.contains("#4 Ana (Ana.md, mark 2) «vacío»")
+    expect ran.stdout
+      == `Salió {~~de de ~>de ~~}{>>#1 Ana suggests this<<}{>>#2 Luis suggests this<<}`
+        + `la {++vieja ++}{>>#3 Luis suggests this<<}casa. Pasaba un colectivo {==vacío==}`
+        + `{>>#4 Ana suggests «vacío» → «fantasma» (conflict 1): Más inquietante.<<}`
+        + `{>>#5 Eva suggests «vacío» → «sin nadie» (conflict 1)<<}`
+        + ".\n"
+  })
+}
+
+test "a marked copy's comments keep their replies" with scenarios {
+  with_tool(() => {
+    text = "Llovía sobre Corrientes cuando Elvira entró.\n"
+    first = `{==Llovía sobre Corrientes==}{>>Duda: ¿la avenida?<<}{>>↳ Luis: Sí: la avenida.<<}`
+      + `{>>↳↳ María José: Dale.<<}{>>↳ Eva: No sé.<<}{>>Buen ritmo.<<}`
+      + " cuando Elvira entró.\n"
+    second = `Llovía sobre {==Corrientes ==}{>><<}{==cuando==} Elvira `
+      + "\{~~entró~>llegó~~}\{>>↳ Eva: Mejor.<<}.\n"
+    ran = merge_files(text, [("María José.md", first), ("Luis.md", second), ("Teo.md", text)])
+    expect ran.exit_code == 0
+    expect ran.stdout
+      == `{==Llovía sobre ==}{>>#1 María José: Duda: ¿la avenida?<<}{>>↳ Luis: Sí: la avenida.<<}`
+        + `{>>↳↳ María José: Dale.<<}{>>↳ Eva: No sé.<<}{>>#2 María José: Buen ritmo.<<}`
+        + `{==Corrientes==}{>>#3 Luis<<}{>>continues #1 María José, #2 María José<<}`
+        + `{== cuando==}{>>continues #3 Luis<<} Elvira `
+        + `{~~entró~>llegó~~}{>>#4 Luis suggests this<<}{>>↳ Eva: Mejor.<<}`
+        + ".\n"
+  })
+}
+
+const two_lines = "Pidió un café.\nDespués se fue.\n"
+
+test "whatever an editor did to a copy, the story keeps its own characters" with scenarios {
+  with_tool(() => {
+    first = "\u{feff}Pidio\u{301} un \{==cafe\u{301}==}\{>>Un cortado.<<}.\r\n"
+      + "Despue\u{301}s\{>>Falta una coma.<<} se \{~~fue~>iba~~}.\r\n\r\n\{>>Muy breve.<<}\r\n"
+    second = "Pidió un café.\nDespués se fue.\{>>¿Y el mozo?<<}"
+    ran = merge_files(two_lines, [("Ana.md", first), ("Luis.md", second)])
+    expect ran.exit_code == 0
+    expect ran.stdout
+      == "Pidió un \{==café==}\{>>#1 Ana: Un cortado.<<}.\n"
+        + `Después{>>#2 Ana, at this point: Falta una coma.<<} se `
+        + "\{~~fue~>iba~~}\{>>#3 Ana suggests this<<}.\{>>#4 Luis, at this point: ¿Y el mozo?<<}\n"
+        + `{>>#5 Ana, on the whole story: Muy breve.<<}`
+  })
+}
+
+test "a tag that cuts through a letter is widened" with scenarios {
+  with_tool(() => {
+    marked = "El \{==cafe==}\{>>¿Cuál?<<}\u{301} se enfrio\{++\u{301}++}.\n"
+    ran = merge_files("El cafe\u{301} se enfrio.\n", [("Ana.md", marked)])
+    expect ran.exit_code == 0 and ran.stderr.contains("2 widened")
+    expect ran.stdout
+      == "El \{==cafe\u{301}==}\{>>#1 Ana: ¿Cuál?<<} "
+        + "se enfri\{~~o~>o\u{301}~~}\{>>#2 Ana suggests this<<}.\n"
+  })
+}
+
+// With these copies from Ana and Luis, the lines are all that's written.
+fn expect_refusal(from_ana: Str, from_luis: Str, lines: [Str]) {
+  options = each("", "-o copy -r report")
+  expect merge_files(two_lines, [("Ana.md", from_ana), ("Luis.md", from_luis)], options)
+    == CommandResult { exit_code: 1, stderr: lines.map(line => "onecopy: {line}\n").join("") }
+  expect read_file("copy") is none and read_file("report") is none
+}
+
+test "a copy with an untracked edit is refused" with scenarios {
+  with_tool(() => {
+    line = "Luis.md, line 2: «Pidió un café.¶Luego se fue.¶» differs from the story, "
+      + "which has «Pidió un café.¶Después se fue.¶» at 2:1"
+    expect_refusal(
+      "Pidió un \{~~café~>té~~}.\nDespués se fue.\n",
+      "\{==Pidió==}\{>>Bien.<<} un café.\nLuego se fue.\n",
+      [line],
+    )
+  })
+}
+
+test "every copy with a broken tag is named" with scenarios {
+  with_tool(
+    () => expect_refusal(
+      "Pidió un \{++buen café.\nDespués se fue.\n",
+      "Pidió un café\{++ solo\{>>Sin leche.<<}++}.\nDespués se fue.\n",
+      [
+        `Ana.md, line 1: {++ has no ++}`,
+        `Luis.md, line 1: {++ isn't closed before {>> opens on line 1`,
+      ],
+    )
+  )
+}
+
+test "a copy with a reply to nothing is refused" with scenarios {
+  with_tool(
+    () => expect_refusal(
+      "Pidió un \{==café==}\{>>¿Solo?<<}\{>>↳↳ Luis: Sí.<<}.\nDespués se fue.\n",
+      two_lines,
+      ["Ana.md, line 1: a reply with 2 arrows has no reply with 1 to answer"],
+    )
+  )
+}
+
+test "a copy that's already merged is refused" with scenarios {
+  with_tool(
+    () => expect_refusal(
+      "Pidió un \{~~café~>té~~}\{>>#1 Ana suggests this<<}.\nDespués se fue.\n",
+      "Pidió un café.\nDespués\{++,++} se fue.\n",
+      ["Ana.md, line 1: the file looks already merged, as a comment begins with «#1 »"],
+    )
+  )
+}
+
+test "a copy with no writer is named along with a faulty JSON file" with scenarios {
+  with_tool(() => {
+    expect merge_files("Té.", [("entregas/.md", "Té."), ("luis.json", luis)]) == CommandResult {
+      exit_code: 1,
+      stderr: """
+        onecopy: entregas/.md: the file's name leaves a blank writer
+        onecopy: luis.json, mark 1: «frío» isn't in the story
+
+        """,
+    }
+  })
+}
