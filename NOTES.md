@@ -79,7 +79,8 @@
   ends (LF, CR LF or CR) are encoded, a byte-order mark, and line breaks added or lost at the very
   end. A change or a highlight on or after an added line break is refused as a difference.
 - If a tag cuts through a letter, the rest of that letter is spelled as in the story. Where the
-  story's spelling can't be cut there, as with a one-character "é", it's spelled as in the copy.
+  story's spelling can't be cut there, as with a one-character "é" or a lone LF, it's spelled as in
+  the copy.
 - Each faulty copy is named once, with the line of one fault: its first broken tag, or else its first
   bad reply or comment that looks already merged (`#`, digits and a space), or else its first
   difference. A copy that isn't UTF-8 can't be read, and exits with 2 like any such file.
