@@ -21,7 +21,7 @@ pub fn write(story: Story, merged: Merged) -> Text {
   // Each piece is there, with its comments.
   claim every piece in merged.pieces { result.bytes.contains(marked_piece(story, merged, piece)) }
 
-  // Only replies recurse, and the JSON reader limits their depth.
+  // Only replies recurse. JSON's depth is limited, and in a marked copy 20,000 levels take 600 MB.
   claim never panics except ["deep recursion"]
 
   var manuscript = ""

@@ -22,3 +22,11 @@ assert (written.returncode, written.stdout) == (0, "{==a==}{>>#1 Ana<<}" + threa
 refused = merge(100_000)
 assert (refused.returncode, refused.stdout) == (1, ""), refused.stderr
 assert refused.stderr.startswith("onecopy: marks.json: ") and "deep" in refused.stderr, refused.stderr
+
+# A marked copy has no such limit, but each level takes one more arrow. This one is 6 MB.
+thread = "".join("{>>" + "↳" * depth + " Eva: y<<}" for depth in range(1, 2001))
+with open("Ana.md", "w", encoding="utf-8") as file:
+    file.write("{==a==}" + thread)
+command = [os.environ["PROGRAM"], "merge", "story.txt", "Ana.md"]
+written = subprocess.run(command, capture_output=True, encoding="utf-8")
+assert (written.returncode, written.stdout) == (0, "{==a==}{>>#1 Ana<<}" + thread), written.stderr
