@@ -219,8 +219,18 @@ pub data Fault { at: Size, message: Text }
 
 // Cuts a reader's copy into its tags and the text between them.
 pub fn scan(marked: Str) -> List<Token> {
+  // The tokens are all of the file, and their originals are what an editor leaves if it rejects
+  // them.
+  claim if succeeds { result.flat_map(token => as_written(token)) == marked.bytes }
+  claim if succeeds { resolved(marked, :reject) == originals(result) }
+
   var tokens = List<Token>(), start = 0
   while start < marked.size {
+    invariant 0 <= start <= marked.size
+    invariant tokens.flat_map(each => as_written(each)) == marked.bytes[..start]
+    invariant resolved(marked, :reject)
+      == followed_by(originals(tokens), resolved(marked.bytes[start..], :reject))
+
     (token, end) = token_at(marked, start)
     tokens.push(token)
     start = end
@@ -231,6 +241,15 @@ pub fn scan(marked: Str) -> List<Token> {
 
 // Also returns where the token ends.
 fn token_at(marked: Str, start: Size) -> (Token, Size) {
+  claim if succeeds {
+    start <= result.1 <= marked.size and as_written(result.0) == marked.bytes[start..result.1]
+  }
+
+  claim if succeeds {
+    resolved(marked.bytes[start..], :reject)
+      == followed_by(result.0.original, resolved(marked.bytes[result.1..], :reject))
+  }
+
   rest = marked[start..]
   tag = opened_tag(rest) else {
     size = find_opener(rest) else rest.size

@@ -45,3 +45,16 @@ proof fn a_substitution_reads_back(original: [u8], replacement: [u8]) {
   markup.a_tag_is_read_whole('~', inside, :reject)
   markup.a_tag_is_read_whole('~', inside, :accept)
 }
+
+pub spec fn originals(tokens: [Token]) -> [u8] { tokens.flat_map(token => token.original.bytes) }
+
+spec fn as_written(token: Token) -> [u8] {
+  tag = token.tag else return token.original.bytes
+  inside = match tag {
+    :insertion | :comment => token.added.bytes
+    :deletion | :highlight => token.original.bytes
+    :substitution => token.original.bytes + "~>".bytes + token.added.bytes
+  }
+
+  tag.opener.bytes + inside + tag.closer.bytes
+}
