@@ -1,7 +1,7 @@
 // Lines up a reader's text with the story, letter by letter, since an editor may have respelled it.
 import unicode
 import ./span { Span }
-import ./story { Selection, Story, byte_order_mark, is_line_break, standard_spelling }
+import ./story { Selection, Story, byte_order_mark, is_line_break, spelled, standard_spelling }
 
 pub type Alignment {
   text: Str,
@@ -9,16 +9,25 @@ pub type Alignment {
   // leaves out the line breaks at the end that only one of the two has.
   edges: List<Size>,
 } where edges.size > 0
+  claim every j in 0..@edges.size {
+    every i in 0..j { @edges[i] <= @edges[j] }
+  }
 
 // The byte of the text, and the letter of the story, at which the two part ways.
 pub data Difference { byte: Size, letter: Size }
 
 pub fn align(story: Story, text: Str) -> Alignment {
+  claim if succeeds { result.fits(story) and result.matches(story, text) }
+
   body = text.trim_prefix(byte_order_mark)
   var byte: Size = text.size - body.size
   var edges: List<Size> = [byte]
   if story.text.starts_with(byte_order_mark) { edges.push(byte) }
-  for letter in unicode.graphemes(body) {
+  var letters = unicode.graphemes(body)
+  while letters.next() is some(letter) {
+    invariant letters.rest == text.bytes[byte..] and edges[edges.size - 1] == byte
+    invariant have_same_letters(story, text, edges)
+
     index = edges.size - 1
     if index == story.letter_count() or not read_alike(letter, story.letter(index)) { break }
     byte += letter.size
@@ -52,6 +61,17 @@ pub fn Alignment.is_past(self, story: Story, byte: Size, place: Size) -> Bool {
 // Selects in the story what these bytes select in the text.
 pub fn Alignment.select(self, story: Story, start: Size, end: Size) -> Selection {
   require start <= end
+  claim fails == (end > @edges[@edges.size - 1])
+  claim if succeeds and @fits(story) { result.span.end <= story.letter_count() }
+
+  // It has each letter that was marked whole, and none that was left untouched.
+  claim if succeeds {
+    every i in 0..@edges.size - 1 {
+      (if start <= @edges[i] < @edges[i + 1] <= end { result.span.start <= i < result.span.end })
+        and (if @edges[i + 1] <= start { i < result.span.start })
+        and (if end <= @edges[i] < @edges[i + 1] { result.span.end <= i })
+    }
+  }
 
   if end > @end().byte { fail @end() }
   first = @point(story, start)
@@ -88,4 +108,39 @@ fn cut_after(letter: Str, head: Str) -> (Str, Str)? {
   }
 
   if unicode.nfd(letter[..size]) == wanted { (letter[..size], letter[size..]) } else { none }
+}
+
+// The rest is what the claims above mean.
+
+pub spec fn Alignment.fits(self, story: Story) -> Bool { @edges.size <= story.letter_count() + 1 }
+
+// The two have the same letters, and after those only line breaks.
+spec fn Alignment.matches(self, story: Story, text: [u8]) -> Bool {
+  have_same_letters(story, text, @edges)
+    and are_line_breaks(text[@edges[@edges.size - 1]..])
+    and are_line_breaks(story.text.bytes[story.byte_at(@edges.size - 1)..])
+}
+
+spec fn have_same_letters(story: Story, text: [u8], edges: [Size]) -> Bool {
+  first = if story.text.starts_with("\u{feff}") { 1 } else { 0 }
+  first < edges.size <= story.letter_count() + 1
+    and edges[first] == (if text.starts_with("\u{feff}") { 3 } else { 0 })
+    and (every edge in edges { edge <= text.size })
+    and every i in first..edges.size - 1 {
+      edges[i] <= edges[i + 1]
+        and are_alike(
+          text[edges[i]..edges[i + 1]],
+          story.text.bytes[story.byte_at(i)..story.byte_at(i + 1)],
+        )
+    }
+}
+
+spec fn are_alike(ours: [u8], theirs: [u8]) -> Bool {
+  spelled(ours) == spelled(theirs) or (is_line_end(ours) and is_line_end(theirs))
+}
+
+spec fn is_line_end(letter: [u8]) -> Bool { letter == "\n" or letter == "\r\n" or letter == "\r" }
+
+spec fn are_line_breaks(text: [u8]) -> Bool {
+  every byte in text { byte is '\n' | '\r' }
 }

@@ -2,7 +2,7 @@
 import unicode
 import ./alignment { Alignment, Difference }
 import ./critic { Fault, Token }
-import ./marks { Mark, Problems, Writer }
+import ./marks { Mark, Problems, Writer, are_in }
 import ./report { one_line }
 import ./rows { Note }
 import ./span { Span }
@@ -20,6 +20,10 @@ pub fn reader_of(file_name: Str) -> Str? {
 
 // Returns all of the copy's marks, or fails. It never leaves one out.
 pub fn read(story: Story, file_name: Str, reader: Str, marked: Str) -> List<Mark> {
+  claim if succeeds {
+    are_in(story, result) and every mark in result { mark.writer == reader }
+  }
+
   writer = Writer.of(reader)
     else fail Problems { lines: ["{file_name}: the file's name leaves a blank writer"] }
 
@@ -40,6 +44,13 @@ fn marks_in(story: Story, file_name: Str, writer: Writer, marked: Str) -> List<M
   }
 }
 
+spec fn is_kept(mark: Mark, note: Note, writer: Writer) -> Bool {
+  mark.writer == writer
+    and mark.comment == note.comment
+    and (mark.kind is :suggestion(_)) == (note.form is :change(_))
+    and (if mark.kind is :general_comment { note.form is :loose })
+}
+
 fn place_all(
   story: Story,
   aligned: Alignment,
@@ -47,10 +58,19 @@ fn place_all(
   writer: Writer,
   notes: [Note],
 ) -> List<Mark> {
+  proved require aligned.fits(story)
+  claim if succeeds { are_in(story, result) }
+  claim if succeeds {
+    result.size == notes.size and every i, note in notes { is_kept(result[i], note, writer) }
+  }
+
   end = story.letter_count()
   last_line_end = end_of_last_line(story)
   var placed = List<Mark>()
   for index, note in notes {
+    invariant are_in(story, placed) and placed.size == index
+    invariant every i in 0..index { is_kept(placed[i], notes[i], writer) }
+
     general = Mark {
       source: "{file_name}, mark {index + 1}",
       writer,
