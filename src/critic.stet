@@ -223,6 +223,7 @@ pub fn scan(marked: Str) -> List<Token> {
   // them.
   claim if succeeds { result.flat_map(token => as_written(token)) == marked.bytes }
   claim if succeeds { resolved(marked, :reject) == originals(result) }
+  claim if succeeds { have_bare_comments(result) }
 
   var tokens = List<Token>(), start = 0
   while start < marked.size {

@@ -1,5 +1,5 @@
 // Gathers the tags of a marked copy into marks. A row is a run of tags with nothing between them.
-import ./critic { Fault, Tag, Token }
+import ./critic { Fault, Tag, Token, originals }
 import ./threads { Thread, is_reply }
 
 pub type Form =
@@ -27,8 +27,17 @@ table role_of(tag: Tag?) -> Role {
 
 // Returns the marks in the order of the file.
 pub fn gather(tokens: [Token]) -> List<Note> {
+  proved require critic.have_bare_comments(tokens)
+  claim if succeeds { leave_none_out(result, tokens, tokens.size) }
+  claim if succeeds { avoid_unmarked_text(result, tokens, tokens.size) }
+
   var notes = List<Note>(), at: Size = 0, previous = Role.text
-  for token in tokens {
+  for done, token in tokens {
+    invariant at == offset_of(tokens, done) and every note in notes { note.start <= note.end <= at }
+    invariant every i in 0..done { offset_of(tokens, i) + tokens[i].original.size <= at }
+    invariant leave_none_out(notes, tokens, done) and avoid_unmarked_text(notes, tokens, done)
+    invariant previous is :text or (notes.last() is some(latest) and is_open(latest, previous, at))
+
     role = role_of(token.tag)
     if role is :comment and token.added.is_empty() { continue }
     match role {
@@ -87,4 +96,58 @@ fn is_numbered(comment: Str) -> Bool {
   rest = comment.strip_prefix("#") else return false
   (digits, some(_)) = rest.cut(' ') else return false
   not digits.is_empty() and digits.bytes.all(byte => byte.is_digit())
+}
+
+// The rest is what the claims of `gather` mean.
+
+spec fn offset_of(tokens: [Token], index: Int) -> Int {
+  originals(tokens[..index.clamp(0, tokens.size)]).size
+}
+
+// The note has what the token marked or said, at the token's place.
+spec fn has(note: Note, token: Token, at: Int) -> Bool {
+  if token.tag == :comment {
+    return note.end == at
+      and if token.added.starts_with("↳") {
+        note.thread.has(token)
+      } else {
+        note.comment == token.added
+      }
+  }
+
+  note.start <= at
+    and at + token.original.size <= note.end
+    and if token.tag == :highlight {
+      note.form is :on_passage
+    } else {
+      note.form is :change(replacement) and replacement.bytes.contains(token.added)
+    }
+}
+
+spec fn leave_none_out(notes: [Note], tokens: [Token], count: Int) -> Bool {
+  every i, token in tokens {
+    i >= count
+      or token.tag is none
+      or (token.tag == :comment and token.added.is_empty())
+      or any note in notes { has(note, token, offset_of(tokens, i)) }
+  }
+}
+
+spec fn avoid_unmarked_text(notes: [Note], tokens: [Token], count: Int) -> Bool {
+  every i, token in tokens {
+    if i < count and token.tag is none and not token.original.is_empty() {
+      every note in notes {
+        note.end <= offset_of(tokens, i) or offset_of(tokens, i) + token.original.size <= note.start
+      }
+    }
+  }
+}
+
+// The next tag in the row can be added to the note.
+spec fn is_open(note: Note, previous: Role, at: Int) -> Bool {
+  note.end == at
+    and (previous is :comment
+      or (note.comment.is_empty()
+        and note.thread.is_empty()
+        and if previous is :change { note.form is :change(_) } else { note.form is :on_passage }))
 }

@@ -17,6 +17,10 @@ pub fn is_reply(comment: Token) -> Bool { comment.added.starts_with(arrow) }
 
 pub fn Thread.add(edit self, comment: Token) {
   require is_reply(comment)
+  claim if succeeds { @has(comment) }
+  claim every earlier: Token {
+    if (old self).has(earlier) { @has(earlier) }
+  }
 
   (level, reply) = parse(comment.added) else fail Fault {
     at: comment.at,
@@ -31,6 +35,14 @@ pub fn Thread.add(edit self, comment: Token) {
   if level == @levels.size { @levels.push([]) }
   parent: Size? = if level == 0 { none } else { @levels[level - 1].size - 1 }
   @levels[level].push(Answer { reply, parent })
+}
+
+pub spec fn Thread.is_empty(self) -> Bool { @levels.is_empty() }
+
+pub spec fn Thread.has(self, comment: Token) -> Bool {
+  parse(comment.added) is some((level, reply))
+    and level < @levels.size
+    and any answer in @levels[level] { answer.reply == reply }
 }
 
 // Also returns the reply's level.

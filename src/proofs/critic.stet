@@ -58,3 +58,8 @@ spec fn as_written(token: Token) -> [u8] {
 
   tag.opener.bytes + inside + tag.closer.bytes
 }
+
+// A comment holds none of the story.
+pub spec fn have_bare_comments(tokens: [Token]) -> Bool {
+  every token in tokens { token.tag != :comment or token.original.is_empty() }
+}
