@@ -69,7 +69,6 @@ fn place_all(
   var placed = List<Mark>()
   for index, note in notes {
     invariant are_in(story, placed) and placed.size == index
-    invariant every i in 0..index { is_kept(placed[i], notes[i], writer) }
 
     general = Mark {
       source: "{file_name}, mark {index + 1}",

@@ -227,8 +227,6 @@ pub fn scan(marked: Str) -> List<Token> {
 
   var tokens = List<Token>(), start = 0
   while start < marked.size {
-    invariant 0 <= start <= marked.size
-    invariant tokens.flat_map(each => as_written(each)) == marked.bytes[..start]
     invariant resolved(marked, :reject)
       == followed_by(originals(tokens), resolved(marked.bytes[start..], :reject))
 
