@@ -5,8 +5,15 @@ CriticMarkup, which allows one highlight or suggestion on any stretch of text. I
 the highlights, joins identical suggestions, turns competing ones into comments that quote each
 alternative, and reports every anchor that it widened, divided or demoted.
 
+Each reader marks a copy of the story, and saves it under their name, as in
+[example/Ana.md](example/Ana.md) and [example/Luis.md](example/Luis.md):
+
+    Afuera pasaba un colectivo {--vacío--}{++fantasma++}{>>Más inquietante.<<}.
+
+Then one command merges them, and another checks that the story is intact:
+
     stet build    # writes the program to tmp/main
-    tmp/main merge example/cuento.txt example/ana.json example/luis.json -o tmp/copy.md -r tmp/report.txt
+    tmp/main merge example/cuento.txt example/Ana.md example/Luis.md -o tmp/copy.md -r tmp/report.txt
     tmp/main reject tmp/copy.md | cmp - example/cuento.txt
 
 `merge` prints the copy if there's no `-o`, and prints the report on standard error if there's no
@@ -15,8 +22,37 @@ marks or the markup, 2 for a wrong command line, a file that can't be read, a ma
 named twice or an output that would overwrite an input or the other output, and 3 if a write fails.
 
 ## What goes in
-The story is UTF-8 text. The marks are in any number of JSON files, such as
-[example/ana.json](example/ana.json):
+The story and the readers' files are UTF-8 text. A reader's file whose name ends in `.md` or `.txt`,
+in capitals or not, is a marked copy. Any other is JSON, and the two kinds can be mixed.
+
+### Marked copies
+The writer is the file's name, without its folders or its ending.
+
+| A reader types | It becomes |
+|-|-|
+| `{++tan++}`, `{--muy--}` or `{~~muy~>tan~~}` | A suggestion. Changes with nothing between them are one. |
+| `{==muy==}` | A comment on that passage, even with no words. Highlights with nothing between them are one. |
+| `{>>Sobra.<<}` right after one of those | That mark's comment. Each further one in the row is a separate comment on the same passage. |
+| `{>>Sobra.<<}` anywhere else | A comment at that point, or on the whole story if it's below the last line of text. |
+| `{>>↳ Luis: No sé.<<}` | Luis's reply to the mark right before it, with not even a space between. With `↳↳` it answers that mark's latest `↳`, and so on. |
+
+With its suggestions rejected, a copy has to read as the story. It doesn't matter how accents and
+line ends are encoded, whether there's a byte-order mark, or how many line breaks are at the very
+end, so long as only comments come after any that were added.
+
+The program writes nothing, and names each faulty file with the line of one fault, if a copy has:
+- any other difference from the story, such as an untracked edit or an older draft
+- an unclosed tag, a substitution with no arrow, or a tag inside a change or a highlight
+- a reply with no name and colon, or with nothing to answer
+- a comment that begins with `#`, digits and a space
+
+That last one is how this program's own comments begin, so the file looks already merged. A merged
+copy can't be marked and handed in again, and a reader's own `{>>#1 fan<<}` has to be reworded.
+A file whose name leaves a blank writer is refused too. If the story itself has an opener such as
+`{++`, readers have to break it with an empty comment, as in `{{>><<}++`.
+
+### JSON
+[example/ana.json](example/ana.json) has the same marks as Ana's copy, in this form:
 
     {"writer": "Ana", "marks": [
       {"quote": "vacío", "replace": "fantasma", "comment": "Más inquietante.",
@@ -53,6 +89,10 @@ once. If Ana deletes the first "de " of "Salió de de la casa" and Luis the seco
 That goes for one reader's marks too, so two marks that each delete a "no " of "no no no" delete
 only one. To delete two words, use one mark that covers both.
 
+A mark that makes a fix and also changes something else isn't identical to the fix alone. If Ana
+suggests «Salió de » → «Salí » and Luis deletes the second "de ", both stand, and accepting both
+gives "Salí la casa".
+
 ## How sure it is
 The numbers are those of the rules in [NOTES.md](NOTES.md). The proofs start from the marks once
 they've been placed in the story, and from the letters and spellings that the Unicode library gives.
@@ -68,16 +108,19 @@ they've been placed in the story, and from the letters and spellings that the Un
 | 7 | A file is only saved after the system has said that it's neither the story nor a reader's file, and the program opens no other file to write. Another program could still swap them in between. | That `-o` and `-r` choose the right files. Links, output that the shell sends to a file, keeping the copy and the report apart, and replacing a file whole or not at all. |
 | 8 | Suggestions that would change the story in the same way are joined, wherever they are, and share one fate. If they stand, they're one change, from their first start to their last end. | That comparing stories a letter at a time, as the proofs do, finds all that differ only in how accents or line ends are encoded. |
 | 9 | A joined change gives the very text that one of its readers asked for, and that reader's suggestion reads the same as each of the others'. | That the story, read as a whole once the change is accepted, is what each of the others asked for. |
+| 10 | If a marked copy is accepted, cutting it into tags loses nothing. Each change, highlight, reply and comment that isn't empty is gathered into a mark at its place in the copy, and no mark takes in unmarked text until it's widened. Each of those marks is kept, with its writer and comment. The comparison with the story only passes if the two have the same letters, apart from the differences that don't count. | That a good copy is accepted, and what a refusal says. Which tags make one mark, and its exact replacement. A reply's name and words, what it answers, and that it stays with its mark. Which comments are on the whole story. That each mark goes to the same place in the story, also inside a letter. |
+| 11 | Nothing. | That thousands of generated readers, who write their marks both ways, get the same marks and the same merged copy. |
 
 It's proved that `merge` only succeeds if the writes of both the copy and the report did.
 Refusing a marks file that's named twice is only tested.
 
 It's also proved that merging, and writing the copy and the report, never panic on marks that were
 read. That doesn't cover running out of memory, or of stack on nested replies, which is tested at
-250 levels. Reading the story and the marks isn't proved free of panics. It checks at run time that
-the library finds a letter wherever there's text left.
+250 levels in JSON and 2,000 in a marked copy. Reading the story and the marks isn't proved free of
+panics. It checks at run time that the library finds a letter wherever there's text left.
 
 The tests compare thousands of generated workshops with a plain model, and read their copies with a
 parser of their own. Those have quotes, loose accents, repeated words, nested replies, comments on
 the whole story and text that looks like CriticMarkup. A script runs a 2 MB story with 20,000 marks,
-which takes about a second. The copy hasn't been tried in a real CriticMarkup editor.
+which takes about a second, and another does so with 20 marked copies. Neither the merged copy nor
+reading marked ones has been tried with a real CriticMarkup editor.

@@ -1,20 +1,20 @@
 7 marks: 2 widened, 2 divided, 2 demoted, 1 joined
 
-#1 Ana (ana.json, mark 1) «Llovía sobre Corrientes» at 3:1
+#1 Ana (Ana.md, mark 1) «Llovía sobre Corrientes» at 3:1
   divided into 2 parts: «Llovía sobre » at 3:1, «Corrientes» at 3:14
 
-#2 Luis (luis.json, mark 1) «Corrientes cuando Elvira entró» at 3:14
+#2 Luis (Luis.md, mark 1) «Corrientes cuando Elvira entró» at 3:14
   divided into 2 parts: «Corrientes» at 3:14, « cuando Elvira entró» at 3:24
 
-#3 Luis (luis.json, mark 2) «sentó muy» at 3:76
+#3 Luis (Luis.md, mark 2) «sentó muy» at 3:76
   widened to match an identical suggestion: «sentó muy muy» at 3:76
 
-#4 Ana (ana.json, mark 2) «muy muy» at 3:82
+#4 Ana (Ana.md, mark 2) «muy muy» at 3:82
   widened to match an identical suggestion: «sentó muy muy» at 3:76
   joined with #3 Luis
 
-#5 Ana (ana.json, mark 3) «vacío» at 5:88
+#5 Ana (Ana.md, mark 3) «vacío» at 5:88
   demoted to a comment, as it's one of the alternatives in conflict 1
 
-#6 Luis (luis.json, mark 3) «vacío» at 5:88
+#6 Luis (Luis.md, mark 3) «vacío» at 5:88
   demoted to a comment, as it's one of the alternatives in conflict 1
