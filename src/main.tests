@@ -372,3 +372,11 @@ test "a copy with no writer is named along with a faulty JSON file" with scenari
     }
   })
 }
+
+test "a mark that makes a fix and changes more isn't joined with the fix alone" with scenarios {
+  with_tool(() => {
+    files = [("Ana.md", `{~~Salió de ~>Salí ~~}de la`), ("Luis.md", `Salió de {--de --}la`)]
+    expect merge_files("Salió de de la", files).stdout
+      == `{~~Salió de ~>Salí ~~}{>>#1 Ana suggests this<<}{--de --}{>>#2 Luis suggests this<<}la`
+  })
+}
