@@ -4,6 +4,10 @@
 - **How should readers mark a story whose own text has an opener, such as `{++`?** In a marked copy
   it's read as a tag, so even an untouched copy is refused. For now they can use JSON, or break it
   with an empty comment, as in `{{>><<}++`.
+- **Should `{>>` inside a comment be refused?** The ticket only refuses a tag inside a change or a
+  highlight, so a comment with no `<<}` runs on to the end of the next one. If it takes in any of the
+  story's text, the copy is refused as different. If not, as in `{>>Duda{>>↳ Luis: Sí.<<}`, it's kept
+  as one comment, with all that was typed.
 
 ## Rules that must always hold
 1. Rejecting all suggestions gives back my story, character for character.
