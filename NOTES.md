@@ -1,22 +1,22 @@
 # Notes
 
 ## Open questions
-- **How should readers mark a story whose own text has an opener, such as `{++`?** In a marked copy
-  it's read as a tag, so even an untouched copy is refused. For now they can use JSON, or break it
-  with an empty comment, as in `{{>><<}++`.
-- **Should `{>>` inside a comment be refused?** The ticket only refuses a tag inside a change or a
-  highlight, so a comment with no `<<}` runs on to the end of the next one. If it takes in any of the
-  story's text, the copy is refused as different. If not, as in `{>>Duda{>>↳ Luis: Sí.<<}`, it's kept
-  as one comment, with all that was typed.
+- **Should a suggestion's own comment stay on the words that trimming drops?** Rule 3 puts a comment
+  on all that its reader marked, but the ticket trims every suggestion. For now the comment and its
+  replies go with what's left. A separate comment on the same passage keeps all of it.
+- **Should a lone CR read as an LF everywhere?** It does in trimming, and in comparing a marked copy
+  with the story. It doesn't in quotes, in joining, or in telling whether a suggestion changes
+  nothing. So two readers who add the same line, one with a lone CR, aren't joined.
 
 ## Rules that must always hold
 1. Rejecting all suggestions gives back my story, character for character.
 2. No stretch of the story has more than one highlight or suggestion.
 3. My comment is there, under my name and with its replies, on all of the passage that I marked.
+   If it's a suggestion's own comment, that's the passage that's left after trimming.
 4. No highlight or suggestion splits a letter from its accent.
 5. If suggestions conflict, all of them become comments, and none is favored. If nobody's
    conflicts with mine, it stays a suggestion.
-6. The report tells me of every anchor that was widened, divided or demoted.
+6. The report tells me of every anchor that was widened, divided, demoted or trimmed.
 7. The story and the readers' files are never overwritten.
 8. However many readers ask for the same edit, and whatever each of them selected, the copy makes
    that edit once at most.
@@ -24,6 +24,8 @@
 10. Nothing that I marked or wrote in my copy is lost or misplaced: each mark is read at the very
     place where I made it, with my words and its replies, or my file is refused.
 11. The same marks give the same merged copy, whether they come in a marked copy or in JSON.
+12. Accepting my trimmed suggestion alone leaves the story reading just as I asked.
+13. Suggestions join and conflict just as they would if their readers had selected only what's left.
 
 ## Other rules
 - The words that the program adds are in English.
@@ -64,6 +66,21 @@
   replaces. Both may be printed to one place. `> story` empties the story before the program starts,
   and `2>> story` adds the complaint to it, which the program doesn't prevent.
 
+### Trimming
+- A suggestion loses the words and gaps that its passage and its replacement both begin with, and
+  then, from the rest, those that both end with. How accents and line ends are encoded doesn't count.
+- A gap is one space, tab or line break (LF, CR LF or CR). A word is a run of anything else, even a
+  no-break space, and ends where the passage or the replacement does.
+- What's left is one suggestion, which may be an insertion or a deletion. It's what the copy makes or
+  quotes, and what counts for numbering, joining and conflicts.
+- A suggestion that changes nothing, or only how line ends are encoded, isn't trimmed. Nor is the one
+  change that joined suggestions make.
+- A suggestion is widened to whole letters before it's trimmed, and the report lists both.
+- Trimming keeps a space that carries an accent together with it (rule 4). It also keeps a line break
+  if dropping it would put a CR right before an LF, and so make one line break of two (rule 12).
+- The report heads a trimmed suggestion with the passage that it had, and then gives what's left. Its
+  first line always ends with their count.
+
 ### Marked copies
 - A reader's file whose name ends in `.md` or `.txt`, in capitals or not, is a marked copy. Its
   writer is the rest of its name, exactly and without folders, and can't be blank.
@@ -77,8 +94,8 @@
   if a shallower reply came in between. Only the arrows that begin the comment, with nothing between
   them, count. There's no limit on their number.
 - Spaces and tabs around a reply's name and after its colon are dropped. All else that a reader wrote
-  is kept as typed, with its own accents and line ends. That includes an opener inside a comment, and
-  any arrow after a substitution's first.
+  is kept as typed, with its own accents and line ends. That includes any arrow after a
+  substitution's first, and any opener inside a comment but `{>>`, which is refused as an unclosed tag.
 - With its suggestions rejected, a copy has to read as the story, apart from how accents and line
   ends (LF, CR LF or CR) are encoded, a byte-order mark, and line breaks added or lost at the very
   end. A change or a highlight on or after an added line break is refused as a difference.
