@@ -43,6 +43,7 @@ end, so long as only comments come after any that were added.
 The program writes nothing, and names each faulty file with the line of one fault, if a copy has:
 - any other difference from the story, such as an untracked edit or an older draft
 - an unclosed tag, a substitution with no arrow, or a tag inside a change or a highlight
+- a `{>>` inside a comment, which counts as an unclosed tag. Other openers there are kept as typed
 - a reply with no name and colon, or with nothing to answer
 - a comment that begins with `#`, digits and a space
 

@@ -259,7 +259,9 @@ fn token_at(marked: Str, start: Size) -> (Token, Size) {
   (inside, some(after)) = rest[tag.opener.size..].cut_text(tag.closer)
     else fail Fault { at, message: "{tag.opener} has no {tag.closer}" }
 
-  if tag is not :comment and find_opener(inside) is some(inner) {
+  // A comment may quote other tags, but one that holds another comment has lost its closer.
+  nested = if tag is :comment { inside.find_bytes(tag.opener) } else { find_opener(inside) }
+  if nested is some(inner) {
     opener = inside[inner..inner + tag.opener.size]
     line = line_at(marked, at + inner)
     fail Fault { at, message: "{tag.opener} isn't closed before {opener} opens on line {line}" }

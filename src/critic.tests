@@ -69,11 +69,12 @@ test "a tag needs its closer, and a substitution its arrow" {
   expect scan(`{~~a~~}~>`) fails Fault { at: 3, message: `{~~ has no ~>` }
 }
 
-test "only a comment may have an opener inside it" {
+test "only a comment may have an opener inside it, and not another comment's" {
   outer = each(Tag.all)
-  inside = "a~>b{each(Tag.all).opener}c"
+  inner = each(Tag.all)
+  inside = "a~>b{inner.opener}c"
   marked = "{outer.opener}{inside}{outer.closer}"
-  if outer is :comment {
+  if outer is :comment and inner is not :comment {
     expect scan(marked) == [Token { at: 3, tag: :comment, added: inside }]
   } else {
     expect scan(marked) fails Fault { at: 3, .. }

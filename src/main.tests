@@ -340,6 +340,23 @@ test "every copy with a broken tag is named" with scenarios {
   )
 }
 
+test "a comment that isn't closed can't swallow an insertion or a reply" with scenarios {
+  with_tool(() => {
+    files = [
+      ("Ana.md", "Llovía.\nPasaba un colectivo vacío\{>>Falta algo\{++ y lento++}\{>>Así.<<}.\n"),
+      ("Luis.md", "Llovía.\{>>Duda\n\{>>↳ Eva: Sí.<<}\nPasaba un colectivo vacío.\n"),
+    ]
+    expect merge_files("Llovía.\nPasaba un colectivo vacío.\n", files) == CommandResult {
+      exit_code: 1,
+      stderr: """
+        onecopy: Ana.md, line 2: \{>> isn't closed before \{>> opens on line 2
+        onecopy: Luis.md, line 1: \{>> isn't closed before \{>> opens on line 2
+
+        """,
+    }
+  })
+}
+
 test "a copy with a reply to nothing is refused" with scenarios {
   with_tool(
     () => expect_refusal(
