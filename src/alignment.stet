@@ -1,7 +1,7 @@
 // Lines up a reader's text with the story, letter by letter, since an editor may have respelled it.
 import unicode
 import ./span { Span }
-import ./story { Selection, Story, byte_order_mark, is_line_break, spelled, standard_spelling }
+import ./story { Selection, Story, are_alike, byte_order_mark, read_alike }
 
 pub type Alignment {
   text: Str,
@@ -39,12 +39,6 @@ pub fn align(story: Story, text: Str) -> Alignment {
   unmatched = story.passage(Span { start: end.letter, end: story.letter_count() })
   if not has_only_line_breaks(text[end.byte..]) or not has_only_line_breaks(unmatched) { fail end }
   alignment
-}
-
-fn read_alike(ours: Str, theirs: Str) -> Bool {
-  ours == theirs
-    or (is_line_break(ours) and is_line_break(theirs))
-    or standard_spelling(ours) == standard_spelling(theirs)
 }
 
 fn has_only_line_breaks(text: Str) -> Bool { text.bytes.all(byte => byte is '\n' | '\r') }
@@ -134,12 +128,6 @@ spec fn have_same_letters(story: Story, text: [u8], edges: [Size]) -> Bool {
         )
     }
 }
-
-spec fn are_alike(ours: [u8], theirs: [u8]) -> Bool {
-  spelled(ours) == spelled(theirs) or (is_line_end(ours) and is_line_end(theirs))
-}
-
-spec fn is_line_end(letter: [u8]) -> Bool { letter == "\n" or letter == "\r\n" or letter == "\r" }
 
 spec fn are_line_breaks(text: [u8]) -> Bool {
   every byte in text { byte is '\n' | '\r' }

@@ -2,6 +2,8 @@
 // One that's empty is a point between two letters.
 pub data Span { start: Size, end: Size } where start <= end
 
+pub fn Span.size(self) -> Size { @end - @start }
+
 pub fn Span.is_point(self) -> Bool { @start == @end }
 
 pub spec fn Span.holds(self, other: Span) -> Bool { @start <= other.start and other.end <= @end }

@@ -52,6 +52,19 @@ pub spec fn spelled(text: [u8]) -> [u8] {
 
 pub fn is_line_break(letter: Str) -> Bool { letter is "\n" | "\r\n" | "\r" }
 
+// Compares two letters, however their accents and line ends are encoded.
+pub fn read_alike(ours: Str, theirs: Str) -> Bool {
+  ours == theirs
+    or (is_line_break(ours) and is_line_break(theirs))
+    or standard_spelling(ours) == standard_spelling(theirs)
+}
+
+pub spec fn are_alike(ours: [u8], theirs: [u8]) -> Bool {
+  spelled(ours) == spelled(theirs) or (is_line_end(ours) and is_line_end(theirs))
+}
+
+spec fn is_line_end(letter: [u8]) -> Bool { letter == "\n" or letter == "\r\n" or letter == "\r" }
+
 pub fn Story.new(text: Str) -> Story {
   claim result.text == text
 
