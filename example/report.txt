@@ -6,11 +6,11 @@
 #2 Luis (Luis.md, mark 1) «Corrientes cuando Elvira entró» at 3:14
   divided into 2 parts: «Corrientes» at 3:14, « cuando Elvira entró» at 3:24
 
-#3 Luis (Luis.md, mark 2) «sentó muy» at 3:76
-  widened to match an identical suggestion: «sentó muy muy» at 3:76
+#3 Luis (Luis.md, mark 2) « muy» at 3:81
+  widened to match an identical suggestion: « muy muy» at 3:81
 
-#4 Ana (Ana.md, mark 2) «muy muy» at 3:82
-  widened to match an identical suggestion: «sentó muy muy» at 3:76
+#4 Ana (Ana.md, mark 2) « muy» at 3:85
+  widened to match an identical suggestion: « muy muy» at 3:81
   joined with #3 Luis
 
 #5 Ana (Ana.md, mark 3) «vacío» at 5:88

@@ -194,13 +194,16 @@ test "a change anywhere in a respelled copy does to the story what it did to the
     (start, end) = (offsets[first], offsets[first + rng.below(offsets.size - first)])
     typed = pick(edit rng, typed_texts)
     marked = "{text[..start]}\{~~{text[start..end]}~>{typed}~~}{text[end..]}"
-    [Mark { kind: :suggestion(replacement), span, .. }] =
+    [Mark { kind: :suggestion(replacement), span, trimmed_from, .. }] =
       copies.read(story, "f", "Ana", marked) else panic("it's one suggestion")
 
     each_letter = unicode.graphemes(story.text).list()
     accepted = each_letter[..span.start].join("") + replacement + each_letter[span.end..].join("")
     wanted = text[..start].replace("\r\n", "\n") + typed + text[end..].replace("\r\n", "\n")
-    expect unicode.nfc(accepted) == unicode.nfc(wanted)
+    expect reading(accepted) == reading(wanted)
+
+    // A line end that's trimmed away stays as the story encodes it.
+    if trimmed_from is none { expect unicode.nfc(accepted) == unicode.nfc(wanted) }
   }
 }
 

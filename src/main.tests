@@ -166,13 +166,12 @@ test "a doubled word is deleted once, whichever of the two each reader deleted" 
 const la_vieja = ("Ana", `{"quote":"la","replace":"la vieja"}`)
 const vieja_casa = ("Luis", `{"quote":"casa","replace":"vieja casa"}`)
 
-test "a word that's added from either side is added once, and a comment takes it in"
-    with scenarios {
+test "a word that's added from either side is added once, beside a comment" with scenarios {
   with_tool(() => {
     eva = ("Eva", `{"quote":"casa.","comment":"¿Cuál?"}`)
     expect run_workshop("Vio la casa.\n", [la_vieja, vieja_casa, eva]).stdout
-      == `Vio {~~la casa~>la vieja casa~~}{>>#1 Ana suggests this<<}{>>#2 Luis suggests this<<}`
-        + `{>>#3 Eva: ¿Cuál?<<}{==.==}{>>continues #3 Eva<<}`
+      == `Vio la{~~ ~> vieja ~~}{>>#1 Ana suggests this<<}{>>#2 Luis suggests this<<}`
+        + `{==casa.==}{>>#3 Eva: ¿Cuál?<<}`
         + "\n"
   })
 }
@@ -181,10 +180,10 @@ test "a different suggestion between two identical ones demotes all three" with 
   with_tool(() => {
     eva = ("Eva", `{"start":6,"end":7,"quote":" ","replace":" otra "}`)
     expect run_workshop("Vio la casa.\n", [la_vieja, vieja_casa, eva]).stdout
-      == `Vio {==la==}{>>#1 Ana suggests «la» → «la vieja» (conflict 1)<<}`
-        + `{== ==}{>>#2 Eva suggests « » → « otra » (conflict 1)<<}`
-        + `{==casa==}{>>#3 Luis suggests «casa» → «vieja casa» (conflict 1)<<}`
-        + ".\n"
+      == `Vio la{>>#1 Ana suggests inserting « vieja» (conflict 1)<<} `
+        + `{>>#2 Eva suggests inserting «otra » (conflict 1)<<}`
+        + `{>>#3 Luis suggests inserting «vieja » (conflict 1)<<}`
+        + "casa.\n"
   })
 }
 
@@ -394,6 +393,95 @@ test "a mark that makes a fix and changes more isn't joined with the fix alone" 
   with_tool(() => {
     files = [("Ana.md", `{~~Salió de ~>Salí ~~}de la`), ("Luis.md", `Salió de {--de --}la`)]
     expect merge_files("Salió de de la", files).stdout
-      == `{~~Salió de ~>Salí ~~}{>>#1 Ana suggests this<<}{--de --}{>>#2 Luis suggests this<<}la`
+      == `{~~Salió de~>Salí~~}{>>#1 Ana suggests this<<} {--de --}{>>#2 Luis suggests this<<}la`
+  })
+}
+
+test "a retyped sentence doesn't conflict with a fix elsewhere in it" with scenarios {
+  with_tool(() => {
+    sentence = "El mozo, que la conocia, no le preguntó nada."
+    ran = merge_files("{sentence}\n", [
+      ("Ana.md", "\{~~{sentence}~>El mozo, que la conocia, no le dijo nada.~~}\n"),
+      ("Luis.md", "El mozo, que la \{~~conocia~>conocía~~}, no le preguntó nada.\n"),
+    ])
+    expect ran.exit_code == 0
+    expect ran.stdout
+      == `El mozo, que la {~~conocia~>conocía~~}{>>#1 Luis suggests this<<}, `
+        + "no le \{~~preguntó~>dijo~~}\{>>#2 Ana suggests this<<} nada.\n"
+  })
+}
+
+test "what's left may be an insertion, a deletion or a word with its comma" with scenarios {
+  with_tool(() => {
+    written = `{"quote":"Vio la casa.","replace":"Vio la vieja casa."},`
+      + `{"quote":"sentó muy muy cerca.","replace":"sentó muy cerca."},`
+      + `{"quote":"Después se fue.","replace":"Después, se fue."}`
+    ran = run_workshop("Vio la casa. Se sentó muy muy cerca. Después se fue.\n", [("Eva", written)])
+    expect ran.stdout
+      == `Vio la {++vieja ++}{>>#1 Eva suggests this<<}casa. `
+        + `Se sentó muy {--muy --}{>>#2 Eva suggests this<<}cerca. `
+        + "\{~~Después~>Después,~~}\{>>#3 Eva suggests this<<} se fue.\n"
+  })
+}
+
+test "a demoted suggestion quotes what's left, with the words in its middle" with scenarios {
+  with_tool(() => {
+    sentence = "Afuera pasaba un colectivo vacío y lento."
+    ran = merge_files("{sentence}\n", [
+      ("Ana.md", "\{~~{sentence}~>Afuera pasó un colectivo fantasma y lento.~~}\n"),
+      ("Luis.md", "Afuera pasaba \{~~un colectivo~>un tranvía~~} vacío y lento.\n"),
+    ])
+    expect ran.exit_code == 0
+    expect ran.stdout
+      == `Afuera {==pasaba un ==}`
+        + `{>>#1 Ana suggests «pasaba un colectivo vacío» → «pasó un colectivo fantasma» `
+        + `(conflict 1)<<}{==colectivo==}{>>#2 Luis suggests «colectivo» → «tranvía» `
+        + `(conflict 1)<<}{>>continues #1 Ana<<}{== vacío==}{>>continues #1 Ana<<}`
+        + " y lento.\n"
+  })
+}
+
+test "a retyped sentence is joined with the same fix on one word" with scenarios {
+  with_tool(() => {
+    ran = merge_files("El mozo no le preguntó nada.\n", [
+      ("Ana.md", "\{~~El mozo no le preguntó nada.~>El mozo no le dijo nada.~~}\n"),
+      ("Luis.md", "El \{==mozo==}\{>>¿Cómo se llama?<<} no le preguntó nada.\n"),
+      ("eva.json", `{"writer":"Eva","marks":[{"quote":"preguntó","replace":"dijo"}]}`),
+    ])
+    expect ran.exit_code == 0
+    expect ran.stdout
+      == `El {==mozo==}{>>#1 Luis: ¿Cómo se llama?<<} no le {~~preguntó~>dijo~~}`
+        + "\{>>#2 Ana suggests this<<}\{>>#3 Eva suggests this<<} nada.\n"
+  })
+}
+
+test "words that were retyped in another encoding are trimmed" with scenarios {
+  with_tool(() => {
+    written = `{"quote":"un café.\nDespués se fue de allí.",`
+      + `"replace":"un cafe\u0301.\r\nDespue\u0301s se iba de alli\u0301."}`
+    ran = run_workshop("Pidió un café.\nDespués se fue de allí.\n", [("Eva", written)])
+    expect ran.stdout
+      == "Pidió un café.\nDespués se \{~~fue~>iba~~}\{>>#1 Eva suggests this<<} de allí.\n"
+  })
+}
+
+test "a suggestion that changes nothing isn't trimmed, and nor is part of a word" with scenarios {
+  with_tool(() => {
+    marked = "\{~~Vio la casa.~>Vio la casa.~~} Quiso \{~~mas.~>más.~~}\n"
+    ran = merge_files("Vio la casa. Quiso mas.\n", [("Ana.md", marked)])
+    expect ran.exit_code == 0
+    expect ran.stdout
+      == `{==Vio la casa.==}{>>#1 Ana suggests no change<<} `
+        + "Quiso \{~~mas.~>más.~~}\{>>#2 Ana suggests this<<}\n"
+  })
+}
+
+test "a suggestion's thread goes with what's left, and a further comment keeps the whole passage"
+    with scenarios {
+  with_tool(() => {
+    marked = `{~~Vio la casa.~>Vio una casa.~~}{>>Mejor.<<}{>>↳ Eva: Sí.<<}{>>Corta.<<}`
+    expect merge_files("Vio la casa.", [("Ana.md", marked)]).stdout
+      == `{==Vio ==}{>>#1 Ana: Corta.<<}{~~la~>una~~}{>>#2 Ana suggests this: Mejor.<<}`
+        + `{>>↳ Eva: Sí.<<}{>>continues #1 Ana<<}{== casa.==}{>>continues #1 Ana<<}`
   })
 }

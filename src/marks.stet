@@ -3,6 +3,7 @@ import json { Json }
 import unicode
 import ./span { Span }
 import ./story { Selection, Story, standard_spelling }
+import ./trimming
 
 pub type Writer = Text where not unicode.trim(it).is_empty(), "can't be blank"
 type Quote = Text where not it.is_empty(), "can't be empty"
@@ -33,7 +34,8 @@ pub data Mark {
   writer: Writer,
   kind: Kind,
   span: Span,
-  split_a_letter: Bool = false,  // If so, the span is wider than what the reader selected.
+  split_a_letter: Bool = false,  // If so, what the reader selected was widened to whole letters.
+  trimmed_from: Span? = none,  // This is the span that a suggestion had before it lost some words.
   comment: Text = "",
   replies: List<Reply> = [],
 }
@@ -130,7 +132,7 @@ fn anchor(
 }
 
 // Moves a comment on the whole story to what its reader selected. With a replacement for that, it
-// becomes a suggestion.
+// becomes a suggestion, on just the words that it changes.
 pub fn on_selection(story: Story, general: Mark, selection: Selection, replacement: Text?) -> Mark {
   comment = Mark {
     ..general,
@@ -140,7 +142,14 @@ pub fn on_selection(story: Story, general: Mark, selection: Selection, replaceme
   }
 
   typed = replacement else return comment
-  suggest(story, comment, "{selection.before}{typed}{selection.after}")
+  trim(story, suggest(story, comment, "{selection.before}{typed}{selection.after}"))
+}
+
+fn trim(story: Story, take mark: Mark) -> Mark {
+  :suggestion(typed) = mark.kind else return mark
+  (span, replacement) = trimming.trim(story, mark.span, typed)
+  if span == mark.span { return mark }
+  Mark { ..mark, kind: :suggestion(replacement), span, trimmed_from: mark.span }
 }
 
 // A loose accent after the passage would land on the replacement, and one at the start of the

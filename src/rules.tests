@@ -52,6 +52,9 @@ fn scribble(edit rng: random.Rng, has_signs: Bool) -> Text {
 
 fn standard(text: Str) -> Text { unicode.nfc(text.replace("\r\n", "\n")) }
 
+// In trimming, a lone CR reads as an LF too.
+fn reading(text: Str) -> Text { standard(text).replace("\r", "\n") }
+
 // Returns where each letter starts, and then where the text ends.
 fn edges_of(text: Str) -> List<Int> {
   var edges: List<Int> = [0]
@@ -233,6 +236,60 @@ fn whole_letters(text: Str, wish: Wish, edges: [Int]) -> (Int, Int) {
   (start else panic("0 is an edge"), end else panic("the end is an edge"))
 }
 
+// A gap that carries an accent stays with it.
+fn words_and_gaps(text: Str) -> List<Text> {
+  var found = List<Text>(), previous = " "
+  for letter in unicode.graphemes(text) {
+    if [" ", "\t", "\r", "\n"].any(gap => previous.ends_with(gap) or letter.starts_with(gap)) {
+      found.push("")
+    }
+
+    found[found.size - 1].add(letter)
+    previous = letter
+  }
+
+  found
+}
+
+// Counts the words and gaps that both begin with.
+fn shared_count(ours: [Text], theirs: [Text]) -> Int {
+  var count = 0
+  while count < min(ours.size, theirs.size) and reading(ours[count]) == reading(theirs[count]) {
+    count += 1
+  }
+
+  count
+}
+
+// Returns what's left of a suggestion once it's trimmed, or none if it changes nothing.
+fn Wish.rewrite(self, text: Str) -> Rewrite? {
+  asked = try @outcome(text)
+  (from, to) = whole_letters(text, self, edges_of(text))
+  ours = words_and_gaps(text[from..to])
+  theirs = words_and_gaps("{text[from..@place.start]}{try @replacement}{text[@place.end..to]}")
+  if ours.map(reading) == theirs.map(reading) {
+    return Rewrite { writer: @writer, start: from, end: to, outcome: asked }
+  }
+
+  var head = shared_count(ours, theirs)
+  var tail = shared_count(ours[head..].reversed(), theirs[head..].reversed())
+  loop {
+    start = from + ours[..head].join("").size
+    end = to - ours.last_items(tail).join("").size
+    left = theirs[head..theirs.size - tail].join("")
+
+    // A line break is kept if two would otherwise become one letter.
+    edges = edges_of("{text[..start]}{left}{text[end..]}")
+    if head > 0 and not edges.has(start) {
+      head -= 1
+    } else if not edges.has(start + left.size) {
+      tail -= 1
+    } else {
+      return Rewrite { writer: @writer, start, end, outcome: rewritten(text, start, end, left) }
+    }
+  }
+}
+
 // A suggestion that changes something, the letters that it's on and the story that it asks for.
 data Rewrite { writer: Text, start: Int, end: Int, outcome: Text }
 
@@ -244,9 +301,8 @@ fn overlap(a: Rewrite, b: Rewrite) -> Bool {
 fn groups_of(text: Str, wishes: [Wish]) -> List<List<Rewrite>> {
   var groups = Map<Text, List<Rewrite>>()
   for wish in wishes {
-    outcome = wish.outcome(text) else continue
-    (start, end) = whole_letters(text, wish, edges_of(text))
-    groups.get_or_insert(outcome, []).push(Rewrite { writer: wish.writer, start, end, outcome })
+    rewrite = wish.rewrite(text) else continue
+    groups.get_or_insert(rewrite.outcome, []).push(rewrite)
   }
 
   groups.values()
@@ -305,6 +361,37 @@ fn try_stammer(seed: Int) {
   expect_rules(text, wishes)
 }
 
+const words: List<Text> = ["no", "no", "té", "te\u{301}", "no,", "\u{301}", ""]
+const gaps: List<Text> = [" ", " ", " ", "\t", "\n", "\r\n", "\r"]
+
+// Each reader makes one of two small edits, and retypes some of the story on each side of it.
+fn try_retyping(seed: Int) {
+  var rng = random.new(seed), parts = List<Text>()
+  for _ in 0..5 { parts += [pick(edit rng, words), pick(edit rng, gaps)] }
+  text = parts.join("")
+  edits = List.filled_by(2, _ => {
+    at = rng.below(parts.size - 1)
+    (at, at + rng.below(3), pick(edit rng, words) + pick(edit rng, gaps).repeat(rng.below(2)))
+  })
+
+  var wishes = List<Wish>()
+  for number in 0..3 {
+    (from, to, typed) = edits[rng.below(edits.size)]
+    (first, last) = (rng.below(from + 1), to + rng.below(parts.size - to + 1))
+    (before, through) = (parts[..first].join(""), parts[..last].join(""))
+    retyped = parts[first..from].join("") + typed + parts[to..last].join("")
+    respelled = reading(retyped).replace("\n", pick(edit rng, ["\n", "\r\n", "\r"]))
+    fields = "\"start\":{before.char_count()},\"end\":{through.char_count()},"
+    wishes.push(Wish {
+      ..draw_wish(edit rng, text, has_signs: false, writer: "W{number}"),
+      place: Place { start: before.size, end: through.size, fields },
+      replacement: pick(edit rng, [retyped, respelled]),
+    })
+  }
+
+  expect_rules(text, wishes)
+}
+
 fn expect_rules(text: Str, wishes: [Wish]) {
   edges = edges_of(text)
   story = Story(text)
@@ -325,7 +412,14 @@ fn expect_rules(text: Str, wishes: [Wish]) {
   expect spots.count(spot => spot.replacement is not none) == standing.size
   for wish in wishes {
     own = spots.filter(spot => spot.comments.any(each => each.contains(wish.writer)))
-    expect_thread(wish, own)
+    selected = (wish.place.start, wish.place.end)
+    (whole, left) = if wish.rewrite(text) is some(rewrite) {
+      (whole_letters(text, wish, edges), (rewrite.start, rewrite.end))
+    } else {
+      (selected, selected)
+    }
+
+    expect_thread(wish, left, own)
     group = groups.first_where(each => each.any(rewrite => rewrite.writer == wish.writer)) else []
     stands = standing.has(group)
     if stands { expect_change(text, wish, covering(group), own) }
@@ -334,7 +428,7 @@ fn expect_rules(text: Str, wishes: [Wish]) {
 
     said = paragraphs.first_where(each => each.contains("{wish.writer} (f")) else ""
     expect said.contains("  widened")
-      == (own[0].start != wish.place.start or own[own.size - 1].end != wish.place.end)
+      == (whole != selected or (own[0].start, own[own.size - 1].end) != left)
     is_in_parts =
       own.any(spot => has_sign(text[spot.start..spot.end]) or has_sign(spot.replacement else ""))
     expect said.contains("  divided") == (own.size > 1 or is_in_parts)
@@ -344,8 +438,9 @@ fn expect_rules(text: Str, wishes: [Wish]) {
   }
 }
 
-// The thread is there once, and its pieces cover all that the reader selected.
-fn expect_thread(wish: Wish, own: [Spot]) {
+// The thread is there once, and its pieces cover all that the reader selected, or what's left of
+// that after trimming.
+fn expect_thread(wish: Wish, left: (Int, Int), own: [Spot]) {
   comments = own.flat_map(spot => spot.comments)
   at = comments.find_where(each => each.starts_with("#") and each.contains(wish.writer)) else {
     panic("a comment was lost")
@@ -356,7 +451,7 @@ fn expect_thread(wish: Wish, own: [Spot]) {
     and comments[at + 1..].first_items(replies.size) == replies
   expect comments[at].contains("on the whole story") == wish.place.fields.is_empty()
   expect comments.count(each => each.contains(wish.writer)) == own.size + replies.size
-  expect own[0].start <= wish.place.start and wish.place.end <= own[own.size - 1].end
+  expect own[0].start <= left.0 and left.1 <= own[own.size - 1].end
   for index in 1..own.size { expect own[index - 1].end == own[index].start }
 }
 
@@ -365,19 +460,26 @@ fn expect_change(text: Str, wish: Wish, wanted: Rewrite, own: [Spot]) {
   [spot] = own else panic("a change was divided")
   expect spot.start == wanted.start and spot.end == wanted.end
   expect spot.comments.any(each => each.contains("{wish.writer} suggests this"))
-  expect rewritten(text, spot.start, spot.end, spot.replacement else panic("it isn't a change"))
-    == wanted.outcome
+  replacement = spot.replacement else panic("it isn't a change")
+  expect rewritten(text, spot.start, spot.end, replacement) == wanted.outcome
+  expect_as_asked(text, wish, "{text[..spot.start]}{replacement}{text[spot.end..]}")
 }
 
-// One that's demoted stays on its own passage, and quotes a rewrite that does as its reader asked.
+// This is rule 12, which doesn't rely on the model of trimming.
+fn expect_as_asked(text: Str, wish: Wish, accepted: Str) {
+  typed = wish.replacement else panic("it's a suggestion")
+  expect reading(accepted) == reading("{text[..wish.place.start]}{typed}{text[wish.place.end..]}")
+}
+
+// One that's demoted stays on what's left of it, and quotes a rewrite that does as its reader
+// asked.
 fn expect_alternative(text: Str, wish: Wish, own: [Spot]) {
   heading = own[0].comments.first_where(each => each.contains("{wish.writer} suggests ")) else ""
-  outcome = wish.outcome(text) else {
+  Rewrite { start, end, outcome, .. } = wish.rewrite(text) else {
     expect heading.contains("suggests no change")
     return
   }
 
-  (start, end) = whole_letters(text, wish, edges_of(text))
   expect own[0].start == start and own[own.size - 1].end == end
   expect own.all(spot => spot.replacement is none)
 
@@ -391,6 +493,7 @@ fn expect_alternative(text: Str, wish: Wish, own: [Spot]) {
   }
 
   expect original == text[start..end] and rewritten(text, start, end, replacement) == outcome
+  expect_as_asked(text, wish, "{text[..start]}{replacement}{text[end..]}")
 }
 
 test "the rules hold for many small workshops" {
@@ -405,4 +508,8 @@ test "and for any other" (seed: u32, has_signs: Bool) { try_workshop(seed, has_s
 
 test "the rules hold where readers ask for one edit in different places" {
   for seed in 0..1500 { try_stammer(seed) }
+}
+
+test "the rules hold where readers retype the words around their edits" {
+  for seed in 0..1500 { try_retyping(seed) }
 }
