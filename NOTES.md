@@ -60,7 +60,7 @@
 - An unknown JSON field is an error, so that nothing is dropped unseen. So are replies that are
   nested deeper than the JSON reader allows, which is some 250 levels.
 - The report also lists joined suggestions. It gives places as line:column, in letters, shows a line
-  break as ¶, and shortens a passage of over 60 letters.
+  break as ¶, and shortens a passage or a replacement of over 60 letters.
 - Each output file is replaced whole or not at all, and the report is saved before the copy.
 - An output is refused if the shell has sent it to an input, or to the file that the other output
   replaces. Both may be printed to one place. `> story` empties the story before the program starts,

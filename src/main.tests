@@ -9,7 +9,7 @@ const annotated = "\{==El cafe\u{301}==}\{>>#1 Ana: ¿Cuál?<<} "
   + "\{~~frío~>helado~~}\{>>#2 Luis suggests this<<}.\r\n"
 
 const summary = """
-  2 marks: 1 widened, 0 divided, 0 demoted, 0 joined
+  2 marks: 1 widened, 0 divided, 0 demoted, 0 joined, 0 trimmed
 
   #1 Ana (ana, mark 1) «El cafe\u{301}» at 1:1
     widened to keep a letter whole
@@ -150,7 +150,7 @@ test "a doubled word is deleted once, whichever of the two each reader deleted" 
         + `{>>#2 Luis suggests this: Repetido.<<}{>>↳ Eva: Sí.<<}`
         + "la casa.\n"
     expect ran.stderr == """
-      2 marks: 2 widened, 0 divided, 0 demoted, 1 joined
+      2 marks: 2 widened, 0 divided, 0 demoted, 1 joined, 0 trimmed
 
       #1 Ana (Ana, mark 1) «de » at 1:7
         widened to match an identical suggestion: «de de » at 1:7
@@ -405,6 +405,7 @@ test "a retyped sentence doesn't conflict with a fix elsewhere in it" with scena
       ("Luis.md", "El mozo, que la \{~~conocia~>conocía~~}, no le preguntó nada.\n"),
     ])
     expect ran.exit_code == 0
+    expect ran.stderr.contains("0 widened, 0 divided, 0 demoted, 0 joined, 1 trimmed\n")
     expect ran.stdout
       == `El mozo, que la {~~conocia~>conocía~~}{>>#1 Luis suggests this<<}, `
         + "no le \{~~preguntó~>dijo~~}\{>>#2 Ana suggests this<<} nada.\n"
@@ -417,6 +418,7 @@ test "what's left may be an insertion, a deletion or a word with its comma" with
       + `{"quote":"sentó muy muy cerca.","replace":"sentó muy cerca."},`
       + `{"quote":"Después se fue.","replace":"Después, se fue."}`
     ran = run_workshop("Vio la casa. Se sentó muy muy cerca. Después se fue.\n", [("Eva", written)])
+    expect ran.stderr.contains("0 widened, 0 divided, 0 demoted, 0 joined, 3 trimmed\n")
     expect ran.stdout
       == `Vio la {++vieja ++}{>>#1 Eva suggests this<<}casa. `
         + `Se sentó muy {--muy --}{>>#2 Eva suggests this<<}cerca. `
@@ -432,6 +434,7 @@ test "a demoted suggestion quotes what's left, with the words in its middle" wit
       ("Luis.md", "Afuera pasaba \{~~un colectivo~>un tranvía~~} vacío y lento.\n"),
     ])
     expect ran.exit_code == 0
+    expect ran.stderr.contains("0 widened, 1 divided, 2 demoted, 0 joined, 2 trimmed\n")
     expect ran.stdout
       == `Afuera {==pasaba un ==}`
         + `{>>#1 Ana suggests «pasaba un colectivo vacío» → «pasó un colectivo fantasma» `
@@ -449,6 +452,7 @@ test "a retyped sentence is joined with the same fix on one word" with scenarios
       ("eva.json", `{"writer":"Eva","marks":[{"quote":"preguntó","replace":"dijo"}]}`),
     ])
     expect ran.exit_code == 0
+    expect ran.stderr.contains("0 widened, 0 divided, 0 demoted, 1 joined, 1 trimmed\n")
     expect ran.stdout
       == `El {==mozo==}{>>#1 Luis: ¿Cómo se llama?<<} no le {~~preguntó~>dijo~~}`
         + "\{>>#2 Ana suggests this<<}\{>>#3 Eva suggests this<<} nada.\n"
@@ -460,6 +464,7 @@ test "words that were retyped in another encoding are trimmed" with scenarios {
     written = `{"quote":"un café.\nDespués se fue de allí.",`
       + `"replace":"un cafe\u0301.\r\nDespue\u0301s se iba de alli\u0301."}`
     ran = run_workshop("Pidió un café.\nDespués se fue de allí.\n", [("Eva", written)])
+    expect ran.stderr.contains("0 widened, 0 divided, 0 demoted, 0 joined, 1 trimmed\n")
     expect ran.stdout
       == "Pidió un café.\nDespués se \{~~fue~>iba~~}\{>>#1 Eva suggests this<<} de allí.\n"
   })
@@ -470,6 +475,7 @@ test "a suggestion that changes nothing isn't trimmed, and nor is part of a word
     marked = "\{~~Vio la casa.~>Vio la casa.~~} Quiso \{~~mas.~>más.~~}\n"
     ran = merge_files("Vio la casa. Quiso mas.\n", [("Ana.md", marked)])
     expect ran.exit_code == 0
+    expect ran.stderr.contains("0 widened, 0 divided, 1 demoted, 0 joined, 0 trimmed\n")
     expect ran.stdout
       == `{==Vio la casa.==}{>>#1 Ana suggests no change<<} `
         + "Quiso \{~~mas.~>más.~~}\{>>#2 Ana suggests this<<}\n"

@@ -149,7 +149,7 @@ fn description(story: Story, entry: Entry) -> Text {
   }
 }
 
-fn alternative(original: Str, replacement: Str) -> Text {
+pub fn alternative(original: Str, replacement: Str) -> Text {
   if original.is_empty() { return "inserting «{replacement}»" }
   if replacement.is_empty() { return "deleting «{original}»" }
   "«{original}» → «{replacement}»"

@@ -41,7 +41,11 @@ pub data Mark {
 }
 
 pub spec fn are_in(story: Story, marks: [Mark]) -> Bool {
-  every mark in marks { mark.span.end <= story.letter_count() }
+  every mark in marks { mark.is_in(story) }
+}
+
+pub spec fn Mark.is_in(self, story: Story) -> Bool {
+  @span.end <= story.letter_count() and (@trimmed_from else @span).end <= story.letter_count()
 }
 
 // One line for each thing that's wrong with a file.

@@ -36,7 +36,7 @@ pub spec fn Merged.fits(self, story: Story) -> Bool {
       and every index in piece.anchors { index < @entries.size }
   })
     and every entry in @entries {
-      entry.mark.span.end <= story.letter_count()
+      entry.mark.is_in(story)
         and entry.span.end <= story.letter_count()
         and (entry.fate is :comment) == (entry.mark.kind is not :suggestion(_))
         and (if entry.same_as is some(first) { first < @entries.size })

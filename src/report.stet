@@ -1,6 +1,8 @@
 // Says what had to be done to the readers' marks to fit them into one copy.
 import printf
+import unicode
 import ./critic
+import ./manuscript { alternative }
 import ./merge { Entry, Merged }
 import ./span { Span }
 import ./story { Story }
@@ -13,6 +15,7 @@ table Action {
   divided
   demoted
   joined
+  trimmed
 }
 
 data Finding { action: Action, detail: Text }
@@ -27,7 +30,8 @@ pub fn write(story: Story, merged: Merged) -> Text {
   for index, entry in merged.entries {
     findings = findings_on(story, merged, entry, parts[index], with_signs)
     if findings.is_empty() { continue }
-    heading = "{merged.label(index)} ({entry.mark.source}) {excerpt(story, entry.mark.span)}"
+    marked = excerpt(story, entry.mark.trimmed_from else entry.mark.span)
+    heading = "{merged.label(index)} ({entry.mark.source}) {marked}"
     body.add("\n{one_line(heading)}\n")
     for finding in findings {
       body.add("  {finding.action.name} {one_line(finding.detail)}\n")
@@ -112,10 +116,18 @@ fn findings_on(
     == (parts.size > 1 or (parts.size == 1 and holds_sign(story, merged, parts[0])))
   claim lists(result, :demoted) == (entry.mark.kind is :suggestion(_) and entry.fate is not :change)
   claim lists(result, :joined) == (entry.same_as is not none)
+  claim lists(result, :trimmed)
+    == (entry.mark.kind is :suggestion(_) and entry.mark.trimmed_from is not none)
 
   var findings = List<Finding>()
   if entry.mark.split_a_letter {
     findings.push(Finding { action: :widened, detail: "to keep a letter whole" })
+  }
+
+  if entry.mark.kind is :suggestion(replacement) and entry.mark.trimmed_from is not none {
+    left = alternative(short_passage(story, entry.mark.span), short_text(replacement))
+    position = story.position(entry.mark.span.start)
+    findings.push(Finding { action: :trimmed, detail: "to {left} at {position}" })
   }
 
   if entry.span != entry.mark.span {
@@ -168,11 +180,23 @@ fn excerpt(story: Story, span: Span) -> Text {
   proved require span.end <= story.letter_count()
   claim never panics
 
-  position = story.position(span.start)
-  if span.end - span.start <= excerpt_letters { return "«{story.passage(span)}» at {position}" }
+  "«{short_passage(story, span)}» at {story.position(span.start)}"
+}
+
+// Many marks can share one long passage, so this doesn't read the middle of it.
+fn short_passage(story: Story, span: Span) -> Text {
+  if span.size() <= excerpt_letters { return story.passage(span) }
   head = story.passage(Span { start: span.start, end: span.start + excerpt_letters / 2 })
   tail = story.passage(Span { start: span.end - excerpt_letters / 2, end: span.end })
-  "«{head}[…]{tail}» at {position}"
+  "{head}[…]{tail}"
+}
+
+fn short_text(text: Str) -> Text {
+  letters = unicode.graphemes(text).list()
+  if letters.size <= excerpt_letters { return text }
+  head = letters.first_items(excerpt_letters / 2).join("")
+  tail = letters.last_items(excerpt_letters / 2).join("")
+  "{head}[…]{tail}"
 }
 
 // Readers' text mustn't add lines to the report, or control the terminal that shows it.

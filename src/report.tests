@@ -8,7 +8,7 @@ fn reported(text: Str, marks: [Mark]) -> Text {
 
 test "marks that fit as they are only get counted" {
   expect reported("el gato", [comment("Ana", 0, 2), suggestion("Eva", 3, 7, "perro")])
-    == "2 marks: 0 widened, 0 divided, 0 demoted, 0 joined\n"
+    == "2 marks: 0 widened, 0 divided, 0 demoted, 0 joined, 0 trimmed\n"
 }
 
 test "each thing that's done to an anchor is listed" {
@@ -22,7 +22,7 @@ test "each thing that's done to an anchor is listed" {
     suggestion("Luis", 13, 13, ""),
   ]
   expect reported("el gato\nnegro", marks) == """
-    7 marks: 3 widened, 2 divided, 3 demoted, 1 joined
+    7 marks: 3 widened, 2 divided, 3 demoted, 1 joined, 0 trimmed
 
     #1 Ana (Ana.json) «el ga» at 1:1
       widened to keep a letter whole
@@ -90,5 +90,36 @@ test "every mark of a long workshop is listed, with the number of its own confli
   })
 
   expect reported("x".repeat(200), marks)
-    == "400 marks: 0 widened, 0 divided, 400 demoted, 0 joined\n{paragraphs.join("")}"
+    == "400 marks: 0 widened, 0 divided, 400 demoted, 0 joined, 0 trimmed\n{paragraphs.join("")}"
+}
+
+fn reported_from_json(text: Str, written: Str) -> Text {
+  reported(text, marks.read(Story(text), "f", "\{\"writer\":\"Ana\",\"marks\":[{written}]}"))
+}
+
+test "a trimmed suggestion is listed with what was marked, and with what's left" {
+  written = `{"quote":"la casa","replace":"la\nvieja casa"},{"quote":"muy muy","replace":"muy"},`
+    + `{"quote":"un cafe","replace":"el cafe"}`
+  expect reported_from_json("la casa\nmuy muy\nun cafe\u{301}", written) == """
+    3 marks: 1 widened, 0 divided, 0 demoted, 0 joined, 3 trimmed
+
+    #1 Ana (f, mark 1) «la casa» at 1:1
+      trimmed to inserting «¶vieja» at 1:3
+
+    #2 Ana (f, mark 2) «muy muy» at 2:1
+      trimmed to deleting « muy» at 2:4
+
+    #3 Ana (f, mark 3) «un cafe\u{301}» at 3:1
+      widened to keep a letter whole
+      trimmed to «un» → «el» at 3:1
+
+    """
+}
+
+test "a replacement of over 60 letters is shortened too" {
+  half = "e\u{301}".repeat(30)
+  (middle, shown) = each(("", ""), ("x", "[…]"))
+  written = "\{\"quote\":\"a b\",\"replace\":\"a {half}{middle}{half}\"}"
+  expect reported_from_json("a b", written).lines()[3]
+    == "  trimmed to «b» → «{half}{shown}{half}» at 1:3"
 }

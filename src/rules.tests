@@ -433,6 +433,7 @@ fn expect_rules(text: Str, wishes: [Wish]) {
       own.any(spot => has_sign(text[spot.start..spot.end]) or has_sign(spot.replacement else ""))
     expect said.contains("  divided") == (own.size > 1 or is_in_parts)
     expect said.contains("  demoted") == is_demoted
+    expect said.contains("  trimmed") == (left != whole)
     first = group.min_by(rewrite => (rewrite.start, rewrite.end, rewrite.writer[..]))
     expect said.contains("  joined") == (first is some(rewrite) and rewrite.writer != wish.writer)
   }

@@ -10,7 +10,7 @@ FILES = {
     "b": "old b\n",
 }
 COPY = "el {==gato==}{>>#1 Ana<<}\n"
-REPORT = "1 mark: 0 widened, 0 divided, 0 demoted, 0 joined\n"
+REPORT = "1 mark: 0 widened, 0 divided, 0 demoted, 0 joined, 0 trimmed\n"
 
 
 def run(arguments):

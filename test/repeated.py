@@ -16,4 +16,4 @@ covered = WORDS - STEP + 1
 change = "{~~" + "no " * covered + "~>" + "no " * (covered - 1) + "~~}"
 threads = "".join(f"{{>>#{n + 1} Ana suggests this<<}}" for n in range(len(marks)))
 assert ran.stdout == change + threads + "no " * (STEP - 1) + "fin"
-assert ran.stderr.startswith("20,000 marks: 20000 widened, 0 divided, 0 demoted, 19999 joined\n")
+assert ran.stderr.startswith("20,000 marks: 20000 widened, 0 divided, 0 demoted, 19999 joined, 0 trimmed\n")
