@@ -138,6 +138,14 @@ fn anchor(
 // Moves a comment on the whole story to what its reader selected. With a replacement for that, it
 // becomes a suggestion, on just the words that it changes.
 pub fn on_selection(story: Story, general: Mark, selection: Selection, replacement: Text?) -> Mark {
+  claim result.writer == general.writer
+    and result.comment == general.comment
+    and result.replies == general.replies
+  claim if replacement is none { result.kind is :comment } else { result.kind is :suggestion(_) }
+  claim if general.trimmed_from is none and selection.span.end <= story.letter_count() {
+    result.is_in(story)
+  }
+
   comment = Mark {
     ..general,
     kind: :comment,
@@ -149,7 +157,13 @@ pub fn on_selection(story: Story, general: Mark, selection: Selection, replaceme
   trim(story, suggest(story, comment, "{selection.before}{typed}{selection.after}"))
 }
 
-fn trim(story: Story, take mark: Mark) -> Mark {
+fn trim(story: Story, mark: Mark) -> Mark {
+  claim result.trimmed_from == if result.span == mark.span { mark.trimmed_from } else { mark.span }
+  claim if mark.kind is :suggestion(asked) {
+    result.kind is :suggestion(left)
+      and trimming.loses_only_shared_ends(story, mark.span, Story(asked), result.span, left)
+  }
+
   :suggestion(typed) = mark.kind else return mark
   (span, replacement) = trimming.trim(story, mark.span, typed)
   if span == mark.span { return mark }

@@ -54,6 +54,8 @@ pub fn is_line_break(letter: Str) -> Bool { letter is "\n" | "\r\n" | "\r" }
 
 // Compares two letters, however their accents and line ends are encoded.
 pub fn read_alike(ours: Str, theirs: Str) -> Bool {
+  claim result == are_alike(ours, theirs)
+
   ours == theirs
     or (is_line_break(ours) and is_line_break(theirs))
     or standard_spelling(ours) == standard_spelling(theirs)
