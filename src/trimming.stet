@@ -39,9 +39,6 @@ fn shared_head(story: Story, span: Span, typed: Story) -> Size {
   var head: Size = 0
   for i in 0..min(span.size(), typed.letter_count()) {
     invariant head <= i and begin_alike(story, span, typed, i)
-    invariant every count in head + 1..i + 1 {
-      not begin_with_same_words(story, span, typed, count)
-    }
 
     if not read_alike(story.letter(span.start + i), typed.letter(i)) { break }
     if is_word_edge(story, span, span.start + i + 1) and is_word_edge(typed, all_of(typed), i + 1) {
