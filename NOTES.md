@@ -41,7 +41,7 @@
 - A mark that makes a fix and also changes something else isn't identical to the fix alone, so the
   two aren't joined, and both stand unless they conflict.
 - Suggestions conflict if they share a letter, if one inserts inside another, or if both insert at
-  one point with nothing selected. That goes for two by the same reader too, and votes don't settle
+  one point, once they're trimmed. That goes for two by the same reader too, and votes don't settle
   it. Neighbors that want different things both stand, even if both add text at one spot, as in
   "casa,;". But all that's between joined suggestions is inside their change, so a different
   suggestion there conflicts with them.

@@ -2,8 +2,9 @@
 
 Merges a workshop's overlapping comments and suggested edits into one copy of the story, in
 CriticMarkup, which allows one highlight or suggestion on any stretch of text. It divides and groups
-the highlights, joins identical suggestions, turns competing ones into comments that quote each
-alternative, and reports every anchor that it widened, divided or demoted.
+the highlights, trims each suggestion to the words that it changes, joins identical ones, turns
+competing ones into comments that quote each alternative, and reports every anchor that it widened,
+divided, demoted or trimmed.
 
 Each reader marks a copy of the story, and saves it under their name, as in
 [example/Ana.md](example/Ana.md) and [example/Luis.md](example/Luis.md):
@@ -50,7 +51,8 @@ The program writes nothing, and names each faulty file with the line of one faul
 That last one is how this program's own comments begin, so the file looks already merged. A merged
 copy can't be marked and handed in again, and a reader's own `{>>#1 fan<<}` has to be reworded.
 A file whose name leaves a blank writer is refused too. If the story itself has an opener such as
-`{++`, readers have to break it with an empty comment, as in `{{>><<}++`.
+`{++`, even an untouched copy is refused. Readers have to break it with an empty comment, as in
+`{{>><<}++`, or use JSON.
 
 ### JSON
 [example/ana.json](example/ana.json) has the same marks as Ana's copy, in this form:
@@ -82,6 +84,16 @@ and its later pieces say `continues #1 Ana`. Competing suggestions look like thi
 
     {==vacío==}{>>#5 Ana suggests «vacío» → «fantasma» (conflict 1): Más inquietante.<<}{>>#6 Luis suggests «vacío» → «sin nadie» (conflict 1)<<}
 
+Each suggestion is trimmed first. It loses the words and gaps that its passage and its replacement
+both begin with, and then those that both end with. A gap is one space, tab or line break, and a word
+includes its punctuation. So «no le preguntó nada.» → «no le dijo nada.» becomes:
+
+    no le {~~preguntó~>dijo~~}{>>#1 Ana suggests this<<} nada.
+
+What's left may be an insertion or a deletion, and is what counts for numbering, joining and
+conflicts. The suggestion's own comment and replies go with it. A suggestion that changes nothing
+isn't trimmed, and nor is the one change that joined suggestions make.
+
 Suggestions that would each change the story into the same text are joined, and their edit is made
 once. If Ana deletes the first "de " of "Salió de de la casa" and Luis the second, the copy has:
 
@@ -97,6 +109,7 @@ gives "Salí la casa".
 ## How sure it is
 The numbers are those of the rules in [NOTES.md](NOTES.md). The proofs start from the marks once
 they've been placed in the story, and from the letters and spellings that the Unicode library gives.
+In rules 3, 5, 8 and 9, a suggestion's passage and what it asks for are what's left after trimming.
 
 | Rule | Proved | Only tested |
 |-|-|-|
@@ -105,12 +118,14 @@ they've been placed in the story, and from the letters and spellings that the Un
 | 3 | Reading a file and merging keep every mark once, with its writer, comment and replies, on pieces that cover all of its passage. The copy has each thread, under its writer's name and with every reply, and only a backslash can differ. | Gathering the marks of all the files. Finding the passage from a quote or offsets. That a thread is written just once and right after its piece, that later pieces point back to it, and where backslashes go. |
 | 4 | Taking in a loose accent doesn't alter the change that a suggestion makes. | That letters are kept whole, and that widening a selection of half a letter doesn't alter it either. |
 | 5 | Overlapping suggestions that would change the story in different ways all become comments, in one conflict. A suggestion of a different change between two identical ones is in one conflict with them. A suggestion that changes something stands, unless it or one that's joined with it has a rival. Accepting everything makes just the changes that stand, and each is byte for byte what one of its readers asked for. | That a suggestion gets its text from `replace`, how a demoted suggestion is quoted, and that separate conflicts get separate numbers. |
-| 6 | A mark's findings say `widened`, `divided`, `demoted` or `joined` if that was done to it, and otherwise don't. The first of a joined group doesn't say `joined`. | Noticing that a selection split a letter, that no piece is counted twice, and writing the findings out. |
+| 6 | A mark's findings say `widened`, `divided`, `demoted`, `joined` or `trimmed` if that was done to it, and otherwise don't. The first of a joined group doesn't say `joined`. | Noticing that a selection split a letter, that no piece is counted twice, and writing the findings out. |
 | 7 | A file is only saved after the system has said that it's neither the story nor a reader's file, and the program opens no other file to write. Another program could still swap them in between. | That `-o` and `-r` choose the right files. Links, output that the shell sends to a file, keeping the copy and the report apart, and replacing a file whole or not at all. |
 | 8 | Suggestions that would change the story in the same way are joined, wherever they are, and share one fate. If they stand, they're one change, from their first start to their last end. | That comparing stories a letter at a time, as the proofs do, finds all that differ only in how accents or line ends are encoded. |
 | 9 | A joined change gives the very text that one of its readers asked for, and that reader's suggestion reads the same as each of the others'. | That the story, read as a whole once the change is accepted, is what each of the others asked for. |
 | 10 | If a marked copy is accepted, cutting it into tags loses nothing. Each change, highlight, reply and comment that isn't empty is gathered into a mark at its place in the copy, and no mark takes in unmarked text until it's widened. Each of those marks is kept, with its writer and comment. The comparison with the story only passes if the two have the same letters, apart from the differences that don't count. | That a good copy is accepted, and what a refusal says. Which tags make one mark, and its exact replacement. A reply's name and words, what it answers, and that it stays with its mark. Which comments are on the whole story. That each mark goes to the same place in the story, also inside a letter. |
 | 11 | Nothing. | That thousands of generated readers, who write their marks both ways, get the same marks and the same merged copy. |
+| 12 | Trimming takes as many letters off each end of the passage as off the replacement, and they read the same, letter for letter. The rest of the replacement is kept byte for byte. The searches at the start and at the end each find all of the whole words and gaps that the two share. | That the story, read as a whole once the change is accepted, is what its reader asked for. That all of what was found is dropped, unless the suggestion changes nothing or two line breaks would become one. |
+| 13 | What's proved for rules 5 and 8, which go only by what's left. | That every suggestion is trimmed before it's merged. That what's left would lose no more if it had been selected, and that 20,000 retyped edits give the same copy as exact ones. |
 
 It's proved that `merge` only succeeds if the writes of both the copy and the report did.
 Refusing a marks file that's named twice is only tested.
@@ -121,7 +136,7 @@ read. That doesn't cover running out of memory, or of stack on nested replies, w
 panics. It checks at run time that the library finds a letter wherever there's text left.
 
 The tests compare thousands of generated workshops with a plain model, and read their copies with a
-parser of their own. Those have quotes, loose accents, repeated words, nested replies, comments on
-the whole story and text that looks like CriticMarkup. A script runs a 2 MB story with 20,000 marks,
-which takes about a second, and another does so with 20 marked copies. Neither the merged copy nor
-reading marked ones has been tried with a real CriticMarkup editor.
+parser of their own. Those have quotes, loose accents, repeated words, retyped passages, nested
+replies, comments on the whole story and text that looks like CriticMarkup. A script runs a 2 MB story
+with 20,000 marks, which takes about a second, and another does so with 20 marked copies. Neither the
+merged copy nor reading marked ones has been tried with a real CriticMarkup editor.
