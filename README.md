@@ -107,33 +107,37 @@ suggests «Salió de » → «Salí » and Luis deletes the second "de ", both s
 gives "Salí la casa".
 
 ## How sure it is
-The numbers are those of the rules in [NOTES.md](NOTES.md). The proofs start from the marks once
-they've been placed in the story, and from the letters and spellings that the Unicode library gives.
-In rules 3, 5, 8 and 9, a suggestion's passage and what it asks for are what's left after trimming.
+The numbers are those of the rules in [NOTES.md](NOTES.md). Three limits apply to all of them:
+- The proofs take letters and their spellings from the Unicode library. They compare texts a letter at
+  a time. That the story then reads the same as a whole is only tested.
+- The steps that read a file, place its marks and trim them are proved one by one, as far as the table
+  says. That each gets the right input from the one before is only tested, and so is gathering the
+  marks of all the files.
+- In rules 3, 5, 8 and 9, a suggestion means what's left of it after trimming.
 
 | Rule | Proved | Only tested |
 |-|-|-|
-| 1 | Rejecting every suggestion in the copy gives back the story, byte for byte, whatever text it or the marks hold. That's so for `reject`, and for CriticMarkup as [src/markup.stet](src/markup.stet) defines it. | That the command reads and saves those very bytes. |
-| 2 | The story is cut into pieces that never overlap and leave nothing out. Each change is one whole piece. | That each marked piece is written as one highlight or change, or in parts if it looks like markup. |
-| 3 | Reading a file and merging keep every mark once, with its writer, comment and replies, on pieces that cover all of its passage. The copy has each thread, under its writer's name and with every reply, and only a backslash can differ. | Gathering the marks of all the files. Finding the passage from a quote or offsets. That a thread is written just once and right after its piece, that later pieces point back to it, and where backslashes go. |
-| 4 | Taking in a loose accent doesn't alter the change that a suggestion makes. | That letters are kept whole, and that widening a selection of half a letter doesn't alter it either. |
-| 5 | Overlapping suggestions that would change the story in different ways all become comments, in one conflict. A suggestion of a different change between two identical ones is in one conflict with them. A suggestion that changes something stands, unless it or one that's joined with it has a rival. Accepting everything makes just the changes that stand, and each is byte for byte what one of its readers asked for. | That a suggestion gets its text from `replace`, how a demoted suggestion is quoted, and that separate conflicts get separate numbers. |
-| 6 | A mark's findings say `widened`, `divided`, `demoted`, `joined` or `trimmed` if that was done to it, and otherwise don't. The first of a joined group doesn't say `joined`. | Noticing that a selection split a letter, that no piece is counted twice, and writing the findings out. |
-| 7 | A file is only saved after the system has said that it's neither the story nor a reader's file, and the program opens no other file to write. Another program could still swap them in between. | That `-o` and `-r` choose the right files. Links, output that the shell sends to a file, keeping the copy and the report apart, and replacing a file whole or not at all. |
-| 8 | Suggestions that would change the story in the same way are joined, wherever they are, and share one fate. If they stand, they're one change, from their first start to their last end. | That comparing stories a letter at a time, as the proofs do, finds all that differ only in how accents or line ends are encoded. |
-| 9 | A joined change gives the very text that one of its readers asked for, and that reader's suggestion reads the same as each of the others'. | That the story, read as a whole once the change is accepted, is what each of the others asked for. |
-| 10 | If a marked copy is accepted, cutting it into tags loses nothing. Each change, highlight, reply and comment that isn't empty is gathered into a mark at its place in the copy, and no mark takes in unmarked text until it's widened. Each of those marks is kept, with its writer and comment. The comparison with the story only passes if the two have the same letters, apart from the differences that don't count. | That a good copy is accepted, and what a refusal says. Which tags make one mark, and its exact replacement. A reply's name and words, what it answers, and that it stays with its mark. Which comments are on the whole story. That each mark goes to the same place in the story, also inside a letter. |
-| 11 | Nothing. | That thousands of generated readers, who write their marks both ways, get the same marks and the same merged copy. |
-| 12 | Trimming takes as many letters off each end of the passage as off the replacement, and they read the same, letter for letter. The rest of the replacement is kept byte for byte. The searches at the start and at the end each find all of the whole words and gaps that the two share. | That the story, read as a whole once the change is accepted, is what its reader asked for. That all of what was found is dropped, unless the suggestion changes nothing or two line breaks would become one. |
-| 13 | What's proved for rules 5 and 8, which go only by what's left. | That every suggestion is trimmed before it's merged. That what's left would lose no more if it had been selected, and that 20,000 retyped edits give the same copy as exact ones. |
+| 1. The story is intact | Rejecting every suggestion in the copy gives back the story, byte for byte, whatever text it or the marks hold. That's so for `reject`, and for CriticMarkup as [src/markup.stet](src/markup.stet) defines it. | That the command reads and saves those very bytes. |
+| 2. Nothing overlaps | The story is cut into pieces that never overlap and leave nothing out. Each change is one whole piece. | That each marked piece is written as one highlight or change, or in parts if it looks like markup. |
+| 3. Comments are kept | Reading a JSON file keeps every mark, with its writer, comment and replies. (For a marked copy, see rule 10.) Merging keeps each mark once, on all of its passage. The copy has each comment and reply under its writer's name, and only a backslash can differ. | Finding the passage from a quote or offsets. That a thread is written just once and right after its piece, that later pieces point back to it, and where backslashes go. |
+| 4. Letters stay whole | Widening a suggestion to take in a loose accent doesn't alter the change that it makes. | That letters are kept whole, and that widening a selection of half a letter doesn't alter its change either. |
+| 5. No rival is favored | Overlapping suggestions that would change the story in different ways all become comments, in one conflict. So do two identical ones and a different one between them. A suggestion that changes something stands, unless it or one that's joined with it has a rival. Accepting everything makes just the changes that stand, and each is byte for byte what one of its readers asked for. | That a suggestion gets its text from `replace`, how a demoted suggestion is quoted, and that separate conflicts get separate numbers. |
+| 6. The report is complete | The program notes that a mark was widened, divided, demoted, joined or trimmed if it was, and otherwise doesn't. The first of a joined group isn't noted as joined. | Writing those notes out as the report. Noticing that a selection split a letter, and that no piece is counted twice. |
+| 7. Inputs aren't overwritten | A file is only saved after the system has said that it's neither the story nor one of the readers' files being merged, and the program opens no other file to write. Any other file that `-o` or `-r` names is replaced, even a reader's. Another program could also swap files after the check. | That `-o` and `-r` choose the right files. Links, output that the shell sends to a file, keeping the copy and the report apart, and replacing a file whole or not at all. |
+| 8. An edit is made once | Suggestions that would change the story into the same text are joined, wherever they are, and stand or are demoted together. If they stand, they're one change, from their first start to their last end. Texts aren't the same here if one has a lone CR for an LF, or one more line break at the end, so such edits can be made twice ([REVIEWS.md](REVIEWS.md)). | That no other difference in how accents or line ends are encoded keeps two suggestions apart. |
+| 9. A joined change suits all its readers | It gives the very text that one of them asked for, and that reads the same as what each of the others asked for. | |
+| 10. A marked copy is read faithfully | Cutting a copy into tags loses nothing. Each change, highlight, reply and comment that isn't empty goes into a mark at its place in the copy, and no mark takes in unmarked text there. Each mark is kept, with its writer and comment. The comparison with the story only passes if the two have the same letters, apart from the differences that don't count. | That a good copy is accepted, and what a refusal says. Which tags make one mark, and its exact replacement. A reply's name and words, what it answers, and that it stays with its mark. Which comments are on the whole story. That each mark goes to the same place in the story, also inside a letter. |
+| 11. Marked copies and JSON agree | Nothing. | That thousands of generated readers, who write their marks both ways, get the same marks and the same merged copy. |
+| 12. Trimming keeps the edit | Trimming only drops letters that the passage and its replacement both begin or both end with, and keeps the rest byte for byte. It finds all the whole words and gaps that they share there. | That it drops just what it found, and so never part of a word. That it drops less only if the suggestion changes nothing, or if two line breaks would become one. |
+| 13. Only what's left joins or conflicts | The same as for rules 5 and 8. | That every suggestion is trimmed before it's merged. That what's left would lose no more if it had been selected, and that 20,000 retyped edits give the same copy as exact ones. |
 
 It's proved that `merge` only succeeds if the writes of both the copy and the report did.
 Refusing a marks file that's named twice is only tested.
 
-It's also proved that merging, and writing the copy and the report, never panic on marks that were
+It's also proved that merging, and writing the copy and the report, never crash on marks that were
 read. That doesn't cover running out of memory, or of stack on nested replies, which is tested at
-250 levels in JSON and 2,000 in a marked copy. Reading the story and the marks isn't proved free of
-panics. It checks at run time that the library finds a letter wherever there's text left.
+250 levels in JSON and 2,000 in a marked copy. That reading the files and trimming don't crash is
+only tested.
 
 The tests compare thousands of generated workshops with a plain model, and read their copies with a
 parser of their own. Those have quotes, loose accents, repeated words, retyped passages, nested
