@@ -65,3 +65,60 @@ I saw each of these. They follow the written rules, but could hurt a user, worst
    with LFs counts as a change, and demotes another reader's fix inside it.
 10. **`> out 2> out` writes the report over the start of the copy,** and exits with 0, though NOTES.md
     says that both may be printed to one place. `> out 2>&1` works.
+
+## 2027-01-07, a second look (f807b98)
+I looked where the review above didn't, and found one more bug. It needs a file with CR line ends.
+
+### What I tried
+- 20,000 random copies whose accents, line ends and byte-order mark were chosen apart from the story's.
+  I accepted all of a reader's changes at once, in her copy and in the merged one. The two only
+  differed by the bug below, or where her own marks joined or conflicted.
+- 20,000 odd, damaged or cut-short copies, and 20,000 odd quotes, some with parts of letters. Nothing
+  crashed, and no copy that differed from the story was accepted.
+- 20,000 reports, each checked against its copy: places, passages, parts, conflict numbers and counts.
+  All agreed.
+- Odd options and file names, closed streams, repeated JSON keys, and control characters in the report.
+- 100 runs that were sent a kill signal around the time of saving, and eight runs at once to one
+  output. The copy was always the old one or the whole new one, and no stray file was left.
+- A 2 MB story with 20,000 quotes from another draft, 2,000 highlights that all overlap, 50,000 rivals,
+  100,000 replies, or a tag on every letter. The slowest took 4 seconds.
+
+### Bug: a reader's line break is lost if one file has CR line ends and the other LF
+    printf 'Llovía.\rSe fue.\r'         > cuento.txt
+    printf 'Llovía.\n{++\n++}Se fue.\n' > Ana.md
+    tmp/main merge cuento.txt Ana.md
+
+**The right answer** is a change that puts a blank line before "Se fue.", as it does when both files
+have CR, both have LF, or the story has CR LF. README.md says that it doesn't matter how a copy's line
+ends are encoded, NOTES.md counts CR among them, and rule 10 says that nothing a reader wrote is lost.
+
+**The program** exits with 0, and reports "widened to keep a letter whole". Its change turns one line
+break into one line break, so accepting it adds no blank line:
+
+    Llovía.{~~\r~>\r\n~~}{>>#1 Ana suggests this<<}Se fue.\r
+
+Two more inputs go wrong likewise:
+- On `Llovía.\nSe fue.\n`, the copy `Llovía.{++\r++}\rSe fue.\r` is demoted to "Ana suggests no change".
+- On `Llovía.\r\rSe fue.\r`, the copy `Llovía.\n{~~\nSe~>\nY se~~} fue.\n` gives `{~~\rSe~>Y se~~}`. That
+  deletes the author's blank line under Ana's name, though she kept it.
+
+### For the owner to decide
+I saw each of these. No written rule forbids them, but they could hurt a user, worst first.
+1. **Half of a move can stand, and lose the sentence.** Ana moves one with `{--Llovía. --}Vio la casa.
+   {++Llovía. ++}Se fue.`, and Luis inserts "Dudó. " at the same spot. Her insertion is demoted and her
+   deletion stands, so accepting everything drops "Llovía.". Nothing says that the two go together.
+2. **Readers who don't rename their copies lose their names.** With `ana/cuento.md` and
+   `luis/cuento.md`, every mark in the copy is by "cuento", with no warning.
+3. **Rival rewrites of the very same word both stand if one only adds to it.** Ana suggests «casa» →
+   «casa vieja», and Luis deletes «casa». Once hers is trimmed they don't conflict, and accepting both
+   gives "Vio la  vieja.".
+4. **One reader's own edits can be joined, so that one is lost** (README.md names this). Ana's
+   `Dudó{++.++}.{++.++}` asks for "Dudó...", and the merged copy gives "Dudó..", though in a marked
+   copy she plainly wants both.
+5. **`occurrence` counts matches that overlap,** which README.md doesn't say. In "No, no, no, no. Dijo
+   que no, no.", occurrence 2 of "no, no" is in the first sentence. A reader who counts separate matches
+   means the second, and gets no warning.
+6. **A file name that isn't UTF-8 garbles its writer.** A Latin-1 `José.md`, as from an old zip file,
+   is accepted, and the copy has the private-use character U+10FEE9 for the "é".
+7. **A refused run can leave a file.** If `out` doesn't exist yet, `-o ./out -r out` exits with 2 and
+   says that it "would overwrite", but has already saved the report there.
