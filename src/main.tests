@@ -74,6 +74,7 @@ test "the copy never replaces its report" with scenarios {
     name = each("both", "./both")
     expect run_command("merge story ana -o {name} -r both")
       == refusal(2, "writing {name} would overwrite both")
+    expect read_file("both") is none
   })
 }
 
@@ -489,5 +490,24 @@ test "a suggestion's thread goes with what's left, and a further comment keeps t
     expect merge_files("Vio la casa.", [("Ana.md", marked)]).stdout
       == `{==Vio ==}{>>#1 Ana: Corta.<<}{~~la~>una~~}{>>#2 Ana suggests this: Mejor.<<}`
         + `{>>↳ Eva: Sí.<<}{>>continues #1 Ana<<}{== casa.==}{>>continues #1 Ana<<}`
+  })
+}
+
+test "a reader's file is kept if the output's name was forgotten, but an old copy isn't"
+    with scenarios {
+  with_tool(() => {
+    from_ana = "\{==Vio==}\{>>¿Quién?<<} la casa.\n"
+    write_file("cuento.txt", "Vio la casa.\n")
+    write_file("Ana.md", from_ana)
+    write_file("Luis.md", "Vio la \{~~casa~>torre~~}.\n")
+    write_file("copia.md", "Vio la \{~~casa~>torre~~}\{>>#1 Luis suggests this<<}.\n")
+    expect run_command("merge cuento.txt -o Ana.md Luis.md")
+      == refusal(2, "writing Ana.md would overwrite a reader's marks on this story")
+    expect read_file("Ana.md") == from_ana
+
+    ran = run_command("merge cuento.txt -o copia.md Ana.md Luis.md")
+    expect ran.exit_code == 0 and ran.stdout.is_empty() and ran.stderr.starts_with("2 marks")
+    expect read_file("copia.md")
+      == "\{==Vio==}\{>>#1 Ana: ¿Quién?<<} la \{~~casa~>torre~~}\{>>#2 Luis suggests this<<}.\n"
   })
 }
