@@ -17,7 +17,8 @@
 5. If suggestions conflict, all of them become comments, and none is favored. If nobody's
    conflicts with mine, it stays a suggestion.
 6. The report tells me of every anchor that was widened, divided, demoted or trimmed.
-7. The story and the readers' files are never overwritten.
+7. The story and the readers' files are never overwritten. A reader's file whose marks could have been
+   merged is never overwritten, even if I left it out.
 8. However many readers ask for the same edit, and whatever each of them selected, the copy makes
    that edit once at most.
 9. Accepting a joined change alone leaves the story reading just as each of its readers asked.
@@ -62,6 +63,8 @@
 - The report also lists joined suggestions. It gives places as line:column, in letters, shows a line
   break as ¶, and shortens a passage or a replacement of over 60 letters.
 - Each output file is replaced whole or not at all, and the report is saved before the copy.
+- An output that's a symbolic link is refused if its file would be accepted with a mark as either
+  kind, whatever their names. A file that the user may not read, or that isn't UTF-8, has no marks.
 - An output is refused if the shell has sent it to an input, or to the file that the other output
   replaces. Both may be printed to one place. `> story` empties the story before the program starts,
   and `2>> story` adds the complaint to it, which the program doesn't prevent.

@@ -20,7 +20,13 @@ Then one command merges them, and another checks that the story is intact:
 `merge` prints the copy if there's no `-o`, and prints the report on standard error if there's no
 `-r`. `reject` prints a copy with every suggestion rejected. The exit code is 1 for a mistake in the
 marks or the markup, 2 for a wrong command line, a file that can't be read, a marks file that's
-named twice or an output that would overwrite an input or the other output, and 3 if a write fails.
+named twice or an output that's refused, and 3 if a write fails.
+
+An output is refused, and nothing is written, if it would overwrite an input, the other output, or
+an ordinary file that would be accepted with at least one mark if it were handed in for this story.
+Any other file is replaced, such as an earlier merged copy, **a reader's file that has a fault**, or
+one for another story. On a disk that ignores case, `-o out -r OUT` is only refused once the new
+report has been saved.
 
 ## What goes in
 The story and the readers' files are UTF-8 text. A reader's file whose name ends in `.md` or `.txt`,
@@ -123,7 +129,7 @@ The numbers are those of the rules in [NOTES.md](NOTES.md). Three limits apply t
 | 4. Letters stay whole | Widening a suggestion to take in a loose accent doesn't alter the change that it makes. | That letters are kept whole, and that widening a selection of half a letter doesn't alter its change either. |
 | 5. No rival is favored | Overlapping suggestions that would change the story in different ways all become comments, in one conflict. So do two identical ones and a different one between them. A suggestion that changes something stands, unless it or one that's joined with it has a rival. Accepting everything makes just the changes that stand, and each is byte for byte what one of its readers asked for. | That a suggestion gets its text from `replace`, how a demoted suggestion is quoted, and that separate conflicts get separate numbers. |
 | 6. The report is complete | The program notes that a mark was widened, divided, demoted, joined or trimmed if it was, and otherwise doesn't. The first of a joined group isn't noted as joined. | Writing those notes out as the report. Noticing that a selection split a letter, and that no piece is counted twice. |
-| 7. Inputs aren't overwritten | A file is only saved after the system has said that it's neither the story nor one of the readers' files being merged, and the program opens no other file to write. Any other file that `-o` or `-r` names is replaced, even a reader's. Another program could also swap files after the check. | That `-o` and `-r` choose the right files. Links, output that the shell sends to a file, keeping the copy and the report apart, and replacing a file whole or not at all. |
+| 7. Readers' files and the story aren't overwritten | A file is only saved after the system has said that it's neither the story nor one of the readers' files being merged, and the program opens no other file to write. Nothing is written until both outputs have passed the check for a reader's marks. Another program could swap files after the checks. | That this check refuses just the files whose marks could have been merged. That `-o` and `-r` choose the right files. Links, output that the shell sends to a file, keeping the copy and the report apart, and replacing a file whole or not at all. |
 | 8. An edit is made once | Suggestions that would change the story into the same text are joined, wherever they are, and stand or are demoted together. If they stand, they're one change, from their first start to their last end. Texts aren't the same here if one has a lone CR for an LF, or one more line break at the end, so such edits can be made twice ([REVIEWS.md](REVIEWS.md)). | That no other difference in how accents or line ends are encoded keeps two suggestions apart. |
 | 9. A joined change suits all its readers | It gives the very text that one of them asked for, and that reads the same as what each of the others asked for. | |
 | 10. A marked copy is read faithfully | Cutting a copy into tags loses nothing. Each change, highlight, reply and comment that isn't empty goes into a mark at its place in the copy, and no mark takes in unmarked text there. Each mark is kept, with its writer and comment. The comparison with the story only passes if the two have the same letters, apart from the differences that don't count. | That a good copy is accepted, and what a refusal says. Which tags make one mark, and its exact replacement. A reply's name and words, what it answers, and that it stays with its mark. Which comments are on the whole story. That each mark goes to the same place in the story, also inside a letter. |

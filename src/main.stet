@@ -1,5 +1,6 @@
 // The command, `onecopy`. Only this module touches files.
 import cli
+import file_details
 import io
 import system
 import ./copies
@@ -129,10 +130,45 @@ fn check_apart(target: Target, others: [cli.File]) {
       fail Failure.unusable_file(e.unquoted())
     }
 
-    if is_same or (target is :saved(file) and file.text() == other.text()) {
+    // If a path can't be followed, reading or saving it will say why.
+    will_be_same = name_one_new_file(target.path(), other.path()) catch _ { false }
+    if is_same or will_be_same or (target is :saved(file) and file.text() == other.text()) {
       fail Failure.unusable_file("writing {target.title()} would overwrite {other.text()}")
     }
   }
+}
+
+// Two names for a file that doesn't exist yet each lie within the other.
+fn name_one_new_file(a: Path, b: Path) -> Bool {
+  if io.stat(a) is not none or io.stat(b) is not none { return false }
+  (first, second) = (file_details.resolve_link(a), file_details.resolve_link(b))
+  io.is_within(first, second) and io.is_within(second, first)
+}
+
+// A reader's file may have been left out of the inputs, as by `-o *.md`.
+fn check_unmarked(story: Story, target: Target) {
+  :saved(file) = target else return
+  is_marked = has_marks(story, file) catch e { fail Failure.unusable_file(e.unquoted()) }
+  if is_marked {
+    fail Failure.unusable_file(
+      "writing {file.text()} would overwrite a reader's marks on this story"
+    )
+  }
+}
+
+fn has_marks(story: Story, file: cli.File) -> Bool {
+  if io.stat(file.path())?.kind != :file { return false }
+  contents = io.read_text(file.path()) catch io.Error { reason: :not_utf8 | :denied, .. } {
+    return false
+  }
+
+  // A file's name says how it's read, but a link of any name can lead to either kind.
+  is_link = file_details.metadata(file.path(), follow: false)?.kind == :link
+  names: List<Str> = if is_link { ["reader.md", "reader.json"] } else { [file.text()] }
+  names.any(name => {
+    found = marks_in(story, name, contents) catch _ { return false }
+    not found.is_empty()
+  })
 }
 
 fn save_or_print(target: Target, text: Str) {
@@ -163,6 +199,13 @@ fn run_merge(story_file: cli.File, mark_files: [cli.File], outputs: Outputs) {
     }
   }
 
+  // Nor until both outputs have been found to hold no reader's marks.
+  claim before save_or_print(_, _) {
+    every target in [Target.of(outputs.out, :stdout), Target.of(outputs.report, :stderr)] {
+      any check_unmarked(_, checked) returned _ { identical(checked, target) }
+    }
+  }
+
   // It only succeeds if the copy and the report were both written.
   claim if succeeds {
     any save_or_print(target, _) returned _ { identical(target, Target.of(outputs.out, :stdout)) }
@@ -181,6 +224,9 @@ fn run_merge(story_file: cli.File, mark_files: [cli.File], outputs: Outputs) {
   check_apart(report_target, inputs + copy_target.replaced_files())
 
   story = Story(read_text(story_file))
+  check_unmarked(story, copy_target)
+  check_unmarked(story, report_target)
+
   merged = merge.merge(story, read_marks(story, mark_files))
   annotated = manuscript.write(story, merged)
   summary = report.write(story, merged)
@@ -189,7 +235,7 @@ fn run_merge(story_file: cli.File, mark_files: [cli.File], outputs: Outputs) {
   if outputs.report is not none {
     save_or_print(report_target, summary)
 
-    // Two names for a new file only match once it exists.
+    // On a disk that ignores case, "out" and "OUT" only match once the file exists.
     check_apart(copy_target, report_target.replaced_files())
   }
 

@@ -107,6 +107,8 @@ test "a file that can't be read or written" with scenarios {
     expect run_command("merge story eva") == refusal(2, "eva: no such file or folder")
     expect run_command("merge story ana -o no/copy")
       == refusal(3, "no/copy: no such file or folder")
+    expect run_command("merge story ana -o story/copy -r report")
+      == refusal(3, "story/copy: it isn't a folder")
     write_file("story", [u8(0xe9)])
     expect run_command("merge story ana") == refusal(2, "story: it isn't UTF-8 text")
   })
