@@ -513,3 +513,43 @@ test "a reader's file is kept if the output's name was forgotten, but an old cop
       == "\{==Vio==}\{>>#1 Ana: ¿Quién?<<} la \{~~casa~>torre~~}\{>>#2 Luis suggests this<<}.\n"
   })
 }
+
+test "a comment on a retyped sentence stays on all of it" with scenarios {
+  with_tool(() => {
+    sentence = "El mozo, que la conocia, no le preguntó nada."
+    thread = `{>>Toda esta oración es lenta.<<}{>>↳ Eva: Sí.<<}`
+    ran = merge_files("{sentence}\n", [
+      ("Ana.md", "\{~~{sentence}~>El mozo, que la conocia, no le dijo nada.~~}{thread}\n"),
+      ("Luis.md", "El mozo, que la \{~~conocia~>conocía~~}\{>>Tilde.<<}, no le preguntó nada.\n"),
+    ])
+    expect ran.exit_code == 0
+    expect ran.stderr.starts_with("3 marks: 0 widened, 1 divided, 0 demoted, 0 joined, 1 trimmed\n")
+    expect ran.stdout
+      == "\{==El mozo, que la ==}\{>>#1 Ana: Toda esta oración es lenta.<<}\{>>↳ Eva: Sí.<<}"
+        + `{~~conocia~>conocía~~}{>>#2 Luis suggests this: Tilde.<<}{>>continues #1 Ana<<}`
+        + `{==, no le ==}{>>continues #1 Ana<<}`
+        + `{~~preguntó~>dijo~~}{>>#3 Ana suggests this<<}{>>continues #1 Ana<<}`
+        + "\{== nada.==}\{>>continues #1 Ana<<}\n"
+  })
+}
+
+test "a trimmed suggestion shares its origin with its comment, or keeps its replies if it has none"
+    with scenarios {
+  with_tool(() => {
+    first = `{"quote":"El mozo","replace":"El viejo mozo","comment":"No lo veo."}`
+    second = `{"quote":"El mozo sonrió.","replace":"El joven mozo sonrió.",`
+      + each("", `"comment":"",`)
+      + `"replies":[{"writer":"Eva","text":"Mejor."}]}`
+    ran = merge_files("El mozo sonrió.\n", [
+      ("ana.json", `{"writer":"Ana","marks":[` + first + "]}"),
+      ("luis.json", `{"writer":"Luis","marks":[` + second + "]}"),
+    ])
+    expect ran.exit_code == 0
+    expect ran.stderr.contains("#1 Ana (ana.json, mark 1)")
+      and ran.stderr.contains("#2 Ana (ana.json, mark 1)")
+    expect ran.stdout
+      == `{==El ==}{>>#1 Ana: No lo veo.<<}{>>#2 Ana suggests inserting «viejo » (conflict 1)<<}`
+        + `{>>#3 Luis suggests inserting «joven » (conflict 1)<<}{>>↳ Eva: Mejor.<<}`
+        + "\{==mozo==}\{>>continues #1 Ana<<} sonrió.\n"
+  })
+}
