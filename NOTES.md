@@ -1,9 +1,6 @@
 # Notes
 
 ## Open questions
-- **Should a suggestion's own comment stay on the words that trimming drops?** Rule 3 puts a comment
-  on all that its reader marked, but the ticket trims every suggestion. For now the comment and its
-  replies go with what's left. A separate comment on the same passage keeps all of it.
 - **Should a lone CR read as an LF everywhere?** It does in trimming, and in comparing a marked copy
   with the story. It doesn't in quotes, in joining, or in telling whether a suggestion changes
   nothing. So two readers who add the same line, one with a lone CR, aren't joined.
@@ -12,7 +9,6 @@
 1. Rejecting all suggestions gives back my story, character for character.
 2. No stretch of the story has more than one highlight or suggestion.
 3. My comment is there, under my name and with its replies, on all of the passage that I marked.
-   If it's a suggestion's own comment, that's the passage that's left after trimming.
 4. No highlight or suggestion splits a letter from its accent.
 5. If suggestions conflict, all of them become comments, and none is favored. If nobody's
    conflicts with mine, it stays a suggestion.

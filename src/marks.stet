@@ -146,6 +146,9 @@ pub fn on_selection(story: Story, general: Mark, selection: Selection, replaceme
     result.is_in(story)
   }
 
+  // A comment is on all that its reader marked.
+  claim general.comment.is_empty() or result.span.holds(selection.span)
+
   comment = Mark {
     ..general,
     kind: :comment,

@@ -419,7 +419,7 @@ fn expect_rules(text: Str, wishes: [Wish]) {
       (selected, selected)
     }
 
-    expect_thread(wish, left, own)
+    expect_thread(wish, own)
     group = groups.first_where(each => each.any(rewrite => rewrite.writer == wish.writer)) else []
     stands = standing.has(group)
     if stands { expect_change(text, wish, covering(group), own) }
@@ -439,9 +439,8 @@ fn expect_rules(text: Str, wishes: [Wish]) {
   }
 }
 
-// The thread is there once, and its pieces cover all that the reader selected, or what's left of
-// that after trimming.
-fn expect_thread(wish: Wish, left: (Int, Int), own: [Spot]) {
+// The thread is there once, and its pieces cover all that the reader selected.
+fn expect_thread(wish: Wish, own: [Spot]) {
   comments = own.flat_map(spot => spot.comments)
   at = comments.find_where(each => each.starts_with("#") and each.contains(wish.writer)) else {
     panic("a comment was lost")
@@ -452,7 +451,7 @@ fn expect_thread(wish: Wish, left: (Int, Int), own: [Spot]) {
     and comments[at + 1..].first_items(replies.size) == replies
   expect comments[at].contains("on the whole story") == wish.place.fields.is_empty()
   expect comments.count(each => each.contains(wish.writer)) == own.size + replies.size
-  expect own[0].start <= left.0 and left.1 <= own[own.size - 1].end
+  expect own[0].start <= wish.place.start and wish.place.end <= own[own.size - 1].end
   for index in 1..own.size { expect own[index - 1].end == own[index].start }
 }
 
