@@ -72,6 +72,8 @@
   no-break space, and ends where the passage or the replacement does.
 - What's left is one suggestion, which may be an insertion or a deletion. It's what the copy makes or
   quotes, and what counts for numbering, joining and conflicts.
+- A trimmed suggestion's comment becomes a mark of its own even if it's only a space. That mark is on
+  the whole letters that were selected, without a loose accent that the suggestion had to take in.
 - A suggestion that changes nothing, or only how line ends are encoded, isn't trimmed. Nor is the one
   change that joined suggestions make.
 - A suggestion is widened to whole letters before it's trimmed, and the report lists both.

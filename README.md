@@ -97,8 +97,12 @@ includes its punctuation. So «no le preguntó nada.» → «no le dijo nada.» 
     no le {~~preguntó~>dijo~~}{>>#1 Ana suggests this<<} nada.
 
 What's left may be an insertion or a deletion, and is what counts for numbering, joining and
-conflicts. The suggestion's own comment and replies go with it. A suggestion that changes nothing
-isn't trimmed, and nor is the one change that joined suggestions make.
+conflicts. A suggestion that changes nothing isn't trimmed, and nor is the one change that joined
+suggestions make.
+
+If a suggestion is trimmed, its comment becomes a mark of its own, with its replies, on all that the
+reader marked. The report gives both the same origin, such as "Ana.md, mark 1". A suggestion that
+isn't trimmed, or has no comment, stays one mark and keeps its replies.
 
 Suggestions that would each change the story into the same text are joined, and their edit is made
 once. If Ana deletes the first "de " of "Salió de de la casa" and Luis the second, the copy has:
@@ -119,13 +123,13 @@ The numbers are those of the rules in [NOTES.md](NOTES.md). Three limits apply t
 - The steps that read a file, place its marks and trim them are proved one by one, as far as the table
   says. That each gets the right input from the one before is only tested, and so is gathering the
   marks of all the files.
-- In rules 3, 5, 8 and 9, a suggestion means what's left of it after trimming.
+- In rules 5, 8 and 9, a suggestion means what's left of it after trimming.
 
 | Rule | Proved | Only tested |
 |-|-|-|
 | 1. The story is intact | Rejecting every suggestion in the copy gives back the story, byte for byte, whatever text it or the marks hold. That's so for `reject`, and for CriticMarkup as [src/markup.stet](src/markup.stet) defines it. | That the command reads and saves those very bytes. |
 | 2. Nothing overlaps | The story is cut into pieces that never overlap and leave nothing out. Each change is one whole piece. | That each marked piece is written as one highlight or change, or in parts if it looks like markup. |
-| 3. Comments are kept | Reading a JSON file keeps every mark, with its writer, comment and replies. (For a marked copy, see rule 10.) Merging keeps each mark once, on all of its passage. The copy has each comment and reply under its writer's name, and only a backslash can differ. | Finding the passage from a quote or offsets. That a thread is written just once and right after its piece, that later pieces point back to it, and where backslashes go. |
+| 3. Comments are kept | Reading a JSON file keeps every mark, with its writer, comment and replies. (For a marked copy, see rule 10.) A comment is placed on all that its reader selected, even if its suggestion is trimmed. Merging keeps each mark once, on all of its passage. The copy has each comment and reply under its writer's name, and only a backslash can differ. | Finding the passage from a quote or offsets. That only a trimmed suggestion is parted from its comment. That a thread is written just once and right after its piece, that later pieces point back to it, and where backslashes go. |
 | 4. Letters stay whole | Widening a suggestion to take in a loose accent doesn't alter the change that it makes. | That letters are kept whole, and that widening a selection of half a letter doesn't alter its change either. |
 | 5. No rival is favored | Overlapping suggestions that would change the story in different ways all become comments, in one conflict. So do two identical ones and a different one between them. A suggestion that changes something stands, unless it or one that's joined with it has a rival. Accepting everything makes just the changes that stand, and each is byte for byte what one of its readers asked for. | That a suggestion gets its text from `replace`, how a demoted suggestion is quoted, and that separate conflicts get separate numbers. |
 | 6. The report is complete | The program notes that a mark was widened, divided, demoted, joined or trimmed if it was, and otherwise doesn't. The first of a joined group isn't noted as joined. | Writing those notes out as the report. Noticing that a selection split a letter, and that no piece is counted twice. |

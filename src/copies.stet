@@ -2,7 +2,7 @@
 import unicode
 import ./alignment { Alignment, Difference }
 import ./critic { Fault, Token }
-import ./marks { Mark, Problems, Writer, are_in }
+import ./marks { Mark, Placed, Problems, Writer, are_in }
 import ./report { one_line }
 import ./rows { Note }
 import ./span { Span }
@@ -36,19 +36,26 @@ fn marks_in(story: Story, file_name: Str, writer: Writer, marked: Str) -> List<M
   tokens = critic.scan(marked)
   notes = rows.gather(tokens)
   rejected = tokens.map(token => token.original).join("")
-  place_all(story, alignment.align(story, rejected), file_name, writer, notes) catch difference {
+  placed = place_all(
+    story,
+    alignment.align(story, rejected),
+    file_name,
+    writer,
+    notes,
+  ) catch difference {
     fail Fault {
       at: byte_in_file(tokens, difference.byte) else marked.size,
       message: describe(story, rejected, difference),
     }
   }
+
+  marks.flatten(placed)
 }
 
-spec fn is_kept(mark: Mark, note: Note, writer: Writer) -> Bool {
-  mark.writer == writer
-    and mark.comment == note.comment
-    and (mark.kind is :suggestion(_)) == (note.form is :change(_))
-    and (if mark.kind is :general_comment { note.form is :loose })
+spec fn is_kept(placed: Placed, note: Note, writer: Writer) -> Bool {
+  placed.is_by(writer, has_suggestion: note.form is :change(_))
+    and placed.mark.comment == note.comment
+    and (if placed.mark.kind is :general_comment { note.form is :loose })
 }
 
 fn place_all(
@@ -57,18 +64,21 @@ fn place_all(
   file_name: Str,
   writer: Writer,
   notes: [Note],
-) -> List<Mark> {
+) -> List<Placed> {
   proved require aligned.fits(story)
-  claim if succeeds { are_in(story, result) }
+  claim if succeeds {
+    every each in result { each.is_in(story) }
+  }
+
   claim if succeeds {
     result.size == notes.size and every i, note in notes { is_kept(result[i], note, writer) }
   }
 
   end = story.letter_count()
   last_line_end = end_of_last_line(story)
-  var placed = List<Mark>()
+  var placed = List<Placed>()
   for index, note in notes {
-    invariant are_in(story, placed) and placed.size == index
+    invariant placed.size == index and every each in placed { each.is_in(story) }
 
     general = Mark {
       source: "{file_name}, mark {index + 1}",
@@ -80,7 +90,7 @@ fn place_all(
     }
 
     if note.form is :loose and aligned.is_past(story, note.start, last_line_end) {
-      placed.push(general)
+      placed.push(Placed { mark: general })
     } else {
       selection = aligned.select(story, note.start, note.end)
       replacement: Text? = if note.form is :change(typed) { typed } else { none }

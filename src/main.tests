@@ -485,13 +485,14 @@ test "a suggestion that changes nothing isn't trimmed, and nor is part of a word
   })
 }
 
-test "a suggestion's thread goes with what's left, and a further comment keeps the whole passage"
+test "a trimmed suggestion's thread keeps the whole passage, and so does a further comment"
     with scenarios {
   with_tool(() => {
     marked = `{~~Vio la casa.~>Vio una casa.~~}{>>Mejor.<<}{>>↳ Eva: Sí.<<}{>>Corta.<<}`
     expect merge_files("Vio la casa.", [("Ana.md", marked)]).stdout
-      == `{==Vio ==}{>>#1 Ana: Corta.<<}{~~la~>una~~}{>>#2 Ana suggests this: Mejor.<<}`
-        + `{>>↳ Eva: Sí.<<}{>>continues #1 Ana<<}{== casa.==}{>>continues #1 Ana<<}`
+      == `{==Vio ==}{>>#1 Ana: Mejor.<<}{>>↳ Eva: Sí.<<}{>>#2 Ana: Corta.<<}`
+        + `{~~la~>una~~}{>>#3 Ana suggests this<<}{>>continues #1 Ana, #2 Ana<<}`
+        + `{== casa.==}{>>continues #1 Ana, #2 Ana<<}`
   })
 }
 

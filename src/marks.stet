@@ -48,6 +48,49 @@ pub spec fn Mark.is_in(self, story: Story) -> Bool {
   @span.end <= story.letter_count() and (@trimmed_from else @span).end <= story.letter_count()
 }
 
+// What becomes of one mark in a reader's file. A suggestion that's trimmed leaves its comment on
+// all that was marked, so then there are two.
+pub data Placed {
+  mark: Mark,               // This has the comment and the replies.
+  split_off: Mark? = none,  // This is the suggestion, if it has left its comment.
+}
+
+pub spec fn Placed.is_in(self, story: Story) -> Bool {
+  @mark.is_in(story) and (@split_off else @mark).is_in(story)
+}
+
+// It has one suggestion, or none if it shouldn't, and all of it is by this writer.
+pub spec fn Placed.is_by(self, writer: Writer?, has_suggestion: Bool) -> Bool {
+  @mark.writer == writer
+    and if @split_off is some(left) {
+      has_suggestion
+        and left.kind is :suggestion(_)
+        and left.writer == writer
+        and @mark.kind is :comment
+    } else {
+      (@mark.kind is :suggestion(_)) == has_suggestion
+    }
+}
+
+pub fn flatten(take placed: List<Placed>) -> List<Mark> {
+  claim result.size == (old placed).size + (old placed).count(each => each.split_off is not none)
+  claim every each in old placed {
+    result.has(each.mark) and result.has(each.split_off else each.mark)
+  }
+
+  claim every mark in result {
+    any each in old placed { mark == each.mark or mark == each.split_off }
+  }
+
+  var marks = List<Mark>()
+  for each in take placed {
+    if take each.split_off is some(suggestion) { marks.push(suggestion) }
+    marks.push(take each.mark)
+  }
+
+  marks
+}
+
 // One line for each thing that's wrong with a file.
 pub data Problems { lines: List<Text> }
 
@@ -64,12 +107,11 @@ type Problem { message: Text }
 
 fn problem(message: Str) -> Problem { Problem { message } }
 
-spec fn is_kept(mark: Mark, written: WrittenMark, file_writer: Writer?) -> Bool {
-  mark.writer == (if written.writer is some(own) { own } else { file_writer })
-    and mark.comment == written.comment
-    and mark.replies == written.replies
-    and (mark.kind is :suggestion(_)) == (written.replace is not none)
-    and (mark.kind is :general_comment) == (written.quote is none and written.start is none)
+spec fn is_kept(placed: Placed, written: WrittenMark, file_writer: Writer?) -> Bool {
+  placed.is_by(written.writer else file_writer, has_suggestion: written.replace is not none)
+    and placed.mark.comment == written.comment
+    and placed.mark.replies == written.replies
+    and (placed.mark.kind is :general_comment) == (written.quote is none and written.start is none)
 }
 
 // Returns all of the file's marks, or fails. It never leaves one out.
@@ -77,32 +119,45 @@ pub fn read(story: Story, file_name: Str, contents: [u8]) -> List<Mark> {
   claim if succeeds { are_in(story, result) }
   claim if succeeds {
     json.decode_strict<MarksFile>(contents) returns decoded
-      and result.size == decoded.marks.size
-      and every i, written in decoded.marks { is_kept(result[i], written, decoded.writer) }
+      and anchor_all(story, file_name, decoded) returns placed
+      and result == flatten(placed)
   }
 
   file = json.decode_strict<MarksFile>(contents) catch e {
     fail Problems { lines: ["{file_name}: {e}"] }
   }
 
-  var marks = List<Mark>(), lines = List<Text>(), places: Places = Map()
+  flatten(anchor_all(story, file_name, file))
+}
+
+fn anchor_all(story: Story, file_name: Str, file: MarksFile) -> List<Placed> {
+  claim if succeeds {
+    every each in result { each.is_in(story) }
+  }
+
+  claim if succeeds {
+    result.size == file.marks.size
+      and every i, written in file.marks { is_kept(result[i], written, file.writer) }
+  }
+
+  var placed = List<Placed>(), lines = List<Text>(), places: Places = Map()
   for index, written in file.marks {
-    invariant are_in(story, marks) and are_all_in(story, places)
+    invariant are_all_in(story, places) and every each in placed { each.is_in(story) }
     invariant not lines.is_empty()
-      or (marks.size == index
-        and every i in 0..index { is_kept(marks[i], file.marks[i], file.writer) })
+      or (placed.size == index
+        and every i in 0..index { is_kept(placed[i], file.marks[i], file.writer) })
 
     source = "{file_name}, mark {index + 1}"
-    mark = anchor(story, edit places, written, file.writer, source) catch e {
+    anchored = anchor(story, edit places, written, file.writer, source) catch e {
       lines.push("{source}: {e.message}")
       continue
     }
 
-    marks.push(mark)
+    placed.push(anchored)
   }
 
   if not lines.is_empty() { fail Problems { lines } }
-  marks
+  placed
 }
 
 fn anchor(
@@ -111,7 +166,7 @@ fn anchor(
   written: WrittenMark,
   file_writer: Writer?,
   source: Str,
-) -> Mark {
+) -> Placed {
   writer = written.writer else file_writer else fail problem(`it has no "writer"`)
   end = story.letter_count()
   general = Mark {
@@ -129,7 +184,7 @@ fn anchor(
     }
 
     if written.comment.is_empty() { fail problem(`it has no passage and no "comment"`) }
-    return general
+    return Placed { mark: general }
   }
 
   on_selection(story, general, selection, written.replace)
@@ -137,17 +192,22 @@ fn anchor(
 
 // Moves a comment on the whole story to what its reader selected. With a replacement for that, it
 // becomes a suggestion, on just the words that it changes.
-pub fn on_selection(story: Story, general: Mark, selection: Selection, replacement: Text?) -> Mark {
-  claim result.writer == general.writer
-    and result.comment == general.comment
-    and result.replies == general.replies
-  claim if replacement is none { result.kind is :comment } else { result.kind is :suggestion(_) }
+pub fn on_selection(
+  story: Story,
+  general: Mark,
+  selection: Selection,
+  replacement: Text?,
+) -> Placed {
+  claim result.is_by(general.writer, has_suggestion: replacement is not none)
+    and result.mark.comment == general.comment
+    and result.mark.replies == general.replies
+  claim result.mark.kind is not :general_comment
   claim if general.trimmed_from is none and selection.span.end <= story.letter_count() {
     result.is_in(story)
   }
 
   // A comment is on all that its reader marked.
-  claim general.comment.is_empty() or result.span.holds(selection.span)
+  claim general.comment.is_empty() or result.mark.span.holds(selection.span)
 
   comment = Mark {
     ..general,
@@ -156,8 +216,13 @@ pub fn on_selection(story: Story, general: Mark, selection: Selection, replaceme
     split_a_letter: selection.splits_a_letter(),
   }
 
-  typed = replacement else return comment
-  trim(story, suggest(story, comment, "{selection.before}{typed}{selection.after}"))
+  typed = replacement else return Placed { mark: comment }
+  suggestion = trim(story, suggest(story, comment, "{selection.before}{typed}{selection.after}"))
+  if suggestion.trimmed_from is none or general.comment.is_empty() {
+    return Placed { mark: suggestion }
+  }
+
+  Placed { mark: comment, split_off: Mark { ..suggestion, comment: "", replies: [] } }
 }
 
 fn trim(story: Story, mark: Mark) -> Mark {

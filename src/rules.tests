@@ -138,7 +138,8 @@ fn draw_wish(edit rng: random.Rng, text: Str, has_signs: Bool, writer: Str) -> W
   comment = Wish { ..general, place: draw_place(edit rng, text) }
   if rng.below(4) == 0 { return comment }
   typed = scribble(edit rng, has_signs) + pick(edit rng, replacements)
-  Wish { ..comment, replacement: typed + scribble(edit rng, has_signs) }
+  note = pick(edit rng, [comment.note, comment.note, ""])
+  Wish { ..comment, replacement: typed + scribble(edit rng, has_signs), note }
 }
 
 fn as_json(wish: Wish) -> Text {
@@ -411,7 +412,6 @@ fn expect_rules(text: Str, wishes: [Wish]) {
   standing = groups.filter(group => not groups.any(other => are_rivals(group, other)))
   expect spots.count(spot => spot.replacement is not none) == standing.size
   for wish in wishes {
-    own = spots.filter(spot => spot.comments.any(each => each.contains(wish.writer)))
     selected = (wish.place.start, wish.place.end)
     (whole, left) = if wish.rewrite(text) is some(rewrite) {
       (whole_letters(text, wish, edges), (rewrite.start, rewrite.end))
@@ -419,19 +419,28 @@ fn expect_rules(text: Str, wishes: [Wish]) {
       (selected, selected)
     }
 
-    expect_thread(wish, own)
+    // A trimmed suggestion's comment is a mark of its own, and takes the replies with it.
+    var shown = marks_by(wish.writer, spots, paragraphs)
+    is_split = left != whole and not wish.note.is_empty()
+    expect shown.size == if is_split { 2 } else { 1 }
+    expect_thread(wish, shown[0])
+    expect spots.sum(spot => spot.comments.sum(each => each.count(wish.writer)))
+      == shown.sum(each => each.spots.size) + wish.thread.comments.size
+    if is_split {
+      comment = shown.remove(0)
+      expect_pieces(text, comment, selected, is_widened: false)
+      expect not ["  demoted", "  trimmed", "  joined"].any(each => comment.said.contains(each))
+      expect not comment.heading.contains("suggests") and not shown[0].heading.contains(": note")
+    }
+
+    Numbered { spots: own, said, .. } = shown[0]
     group = groups.first_where(each => each.any(rewrite => rewrite.writer == wish.writer)) else []
     stands = standing.has(group)
     if stands { expect_change(text, wish, covering(group), own) }
     is_demoted = wish.replacement is not none and not stands
     if is_demoted { expect_alternative(text, wish, own) }
 
-    said = paragraphs.first_where(each => each.contains("{wish.writer} (f")) else ""
-    expect said.contains("  widened")
-      == (whole != selected or (own[0].start, own[own.size - 1].end) != left)
-    is_in_parts =
-      own.any(spot => has_sign(text[spot.start..spot.end]) or has_sign(spot.replacement else ""))
-    expect said.contains("  divided") == (own.size > 1 or is_in_parts)
+    expect_pieces(text, shown[0], left, is_widened: whole != selected)
     expect said.contains("  demoted") == is_demoted
     expect said.contains("  trimmed") == (left != whole)
     first = group.min_by(rewrite => (rewrite.start, rewrite.end, rewrite.writer[..]))
@@ -439,20 +448,46 @@ fn expect_rules(text: Str, wishes: [Wish]) {
   }
 }
 
-// The thread is there once, and its pieces cover all that the reader selected.
-fn expect_thread(wish: Wish, own: [Spot]) {
-  comments = own.flat_map(spot => spot.comments)
-  at = comments.find_where(each => each.starts_with("#") and each.contains(wish.writer)) else {
-    panic("a comment was lost")
-  }
+// One numbered mark in the copy: its first comment, its pieces and what the report says of it.
+data Numbered { heading: Text, spots: List<Spot>, said: Text }
 
-  replies = wish.thread.comments
-  expect comments[at].ends_with(": {wish.note}")
-    and comments[at + 1..].first_items(replies.size) == replies
-  expect comments[at].contains("on the whole story") == wish.place.fields.is_empty()
-  expect comments.count(each => each.contains(wish.writer)) == own.size + replies.size
-  expect own[0].start <= wish.place.start and wish.place.end <= own[own.size - 1].end
+// A comment comes before a suggestion.
+fn marks_by(writer: Str, spots: [Spot], paragraphs: [Text]) -> List<Numbered> {
+  comments = spots.flat_map(spot => spot.comments)
+  headings = comments.filter(each => each.starts_with("#") and each.contains(writer))
+  headings.sorted_by(each => each.contains("suggests")).map(heading => {
+    label = "{heading.cut(' ').0} {writer}"
+    Numbered {
+      heading,
+      spots: spots.filter(spot => spot.comments.any(each => each.contains(label))),
+      said: paragraphs.first_where(each => each.starts_with("{label} (f")) else "",
+    }
+  })
+}
+
+// The mark's pieces cover its passage, and the report says if they're wider or there are several.
+fn expect_pieces(text: Str, mark: Numbered, passage: (Int, Int), is_widened: Bool) {
+  own = mark.spots
+  expect own[0].start <= passage.0 and passage.1 <= own[own.size - 1].end
   for index in 1..own.size { expect own[index - 1].end == own[index].start }
+  expect mark.said.contains("  widened")
+    == (is_widened or (own[0].start, own[own.size - 1].end) != passage)
+  is_in_parts =
+    own.any(spot => has_sign(text[spot.start..spot.end]) or has_sign(spot.replacement else ""))
+  expect mark.said.contains("  divided") == (own.size > 1 or is_in_parts)
+}
+
+// The thread is there, and a comment's pieces cover all that the reader selected.
+fn expect_thread(wish: Wish, mark: Numbered) {
+  own = mark.spots
+  comments = own.flat_map(spot => spot.comments)
+  at = comments.find(mark.heading) else panic("it's on its own pieces")
+  replies = wish.thread.comments
+  expect comments[at + 1..].first_items(replies.size) == replies
+  expect mark.heading.contains("on the whole story") == wish.place.fields.is_empty()
+  if wish.note.is_empty() { return }
+  expect mark.heading.ends_with(": {wish.note}")
+  expect own[0].start <= wish.place.start and wish.place.end <= own[own.size - 1].end
 }
 
 // A suggestion that stands is one change, on just what its readers marked, that does as they asked.
