@@ -554,3 +554,17 @@ test "a trimmed suggestion shares its origin with its comment, or keeps its repl
         + "\{==mozo==}\{>>continues #1 Ana<<} sonrió.\n"
   })
 }
+
+test "a closing line is added once, on whichever side of the last line break" with scenarios {
+  with_tool(() => {
+    ran = merge_files("Vio la casa.\n", [
+      ("Ana.md", "Vio la casa.\{++\nSe fue.++}\n"),
+      ("Eva.md", "Vio la casa.\n\{++Se fue.++}\n"),
+      ("Luis.md", "Vio la casa.\n\{++Se fue.++}"),
+    ])
+    expect ran.exit_code == 0 and ran.stderr.contains("0 demoted, 2 joined")
+    expect ran.stdout
+      == "Vio la casa.\{~~\n~>\nSe fue.\n~~}"
+        + `{>>#1 Ana suggests this<<}{>>#2 Eva suggests this<<}{>>#3 Luis suggests this<<}`
+  })
+}
