@@ -23,6 +23,7 @@ const letters: List<Text> = [
   "\n",
 ]
 
+const line_ends = ascii_set("\r\n")
 const replacements: List<Text> = ["", "", "a", "e", "é", "e\u{301}", "aa", "\u{301}", "\r", "\n"]
 
 // Half of the workshops also have these, in the story and in all that the readers write.
@@ -219,6 +220,12 @@ fn rewritten(text: Str, start: Int, end: Int, replacement: Str) -> Text {
   standard("{text[..start]}{replacement}{text[end..]}")
 }
 
+// Line breaks at the very end don't tell two outcomes apart, unless nothing else was changed.
+fn what_counts(text: Str, outcome: Str) -> Text {
+  bare = outcome.trim_end_chars(line_ends)
+  if bare == standard(text).trim_end_chars(line_ends) { outcome } else { bare }
+}
+
 // Returns the story as this reader wants it, or none if that's how it is already.
 fn Wish.outcome(self, text: Str) -> Text? {
   wanted = rewritten(text, @place.start, @place.end, try @replacement)
@@ -298,18 +305,19 @@ fn overlap(a: Rewrite, b: Rewrite) -> Bool {
   (a.start == b.start and a.end == b.end) or (a.start < b.end and b.start < a.end)
 }
 
-// Returns the rewrites in groups of those that leave the story reading the same.
+// Returns the rewrites in groups of those that leave the story reading the same, each in the order
+// of their numbers.
 fn groups_of(text: Str, wishes: [Wish]) -> List<List<Rewrite>> {
   var groups = Map<Text, List<Rewrite>>()
   for wish in wishes {
     rewrite = wish.rewrite(text) else continue
-    groups.get_or_insert(rewrite.outcome, []).push(rewrite)
+    groups.get_or_insert(what_counts(text, rewrite.outcome), []).push(rewrite)
   }
 
-  groups.values()
+  groups.map((_, group) => group.sorted_by(each => (each.start, each.end, each.writer[..])))
 }
 
-// Returns the one change that covers the whole group.
+// Returns the one change that covers the whole group, and does as the first of them asks.
 fn covering(group: [Rewrite]) -> Rewrite {
   var all_of_it = group[0]
   for rewrite in group {
@@ -393,6 +401,26 @@ fn try_retyping(seed: Int) {
   expect_rules(text, wishes)
 }
 
+// The readers rewrite the end of the story, and mostly differ in its line breaks.
+fn try_ending(seed: Int) {
+  var rng = random.new(seed), wishes = List<Wish>()
+  text = pick(edit rng, ["", "a", "a\na"]) + draw_line_breaks(edit rng)
+  for number in 0..3 {
+    line = draw_line_breaks(edit rng) + pick(edit rng, ["a", "a", ""])
+    wishes.push(Wish {
+      ..draw_wish(edit rng, text, has_signs: false, writer: "W{number}"),
+      place: draw_place(edit rng, text),
+      replacement: line + draw_line_breaks(edit rng),
+    })
+  }
+
+  expect_rules(text, wishes)
+}
+
+fn draw_line_breaks(edit rng: random.Rng) -> Text {
+  List.filled_by(rng.below(3), _ => pick(edit rng, ["\n", "\n", "\r\n", "\r"])).join("")
+}
+
 fn expect_rules(text: Str, wishes: [Wish]) {
   edges = edges_of(text)
   story = Story(text)
@@ -405,7 +433,7 @@ fn expect_rules(text: Str, wishes: [Wish]) {
 
   // No two changes in the copy make the same edit.
   outcomes = spots.filter_map(spot => rewritten(text, spot.start, spot.end, try spot.replacement))
-  expect Set.of(outcomes).size == outcomes.size
+  expect Set.of(outcomes.map(each => what_counts(text, each))).size == outcomes.size
 
   paragraphs = report.write(story, merged).split_text("\n\n").map(each => "{each}")
   groups = groups_of(text, wishes)
@@ -443,8 +471,8 @@ fn expect_rules(text: Str, wishes: [Wish]) {
     expect_pieces(text, shown[0], left, is_widened: whole != selected)
     expect said.contains("  demoted") == is_demoted
     expect said.contains("  trimmed") == (left != whole)
-    first = group.min_by(rewrite => (rewrite.start, rewrite.end, rewrite.writer[..]))
-    expect said.contains("  joined") == (first is some(rewrite) and rewrite.writer != wish.writer)
+    expect said.contains("  joined")
+      == (group.first() is some(first) and first.writer != wish.writer)
   }
 }
 
@@ -497,13 +525,17 @@ fn expect_change(text: Str, wish: Wish, wanted: Rewrite, own: [Spot]) {
   expect spot.comments.any(each => each.contains("{wish.writer} suggests this"))
   replacement = spot.replacement else panic("it isn't a change")
   expect rewritten(text, spot.start, spot.end, replacement) == wanted.outcome
-  expect_as_asked(text, wish, "{text[..spot.start]}{replacement}{text[spot.end..]}")
+  accepted = "{text[..spot.start]}{replacement}{text[spot.end..]}"
+  expect_as_asked(text, wish, accepted, is_joined: wanted.writer != wish.writer)
 }
 
-// This is rule 12, which doesn't rely on the model of trimming.
-fn expect_as_asked(text: Str, wish: Wish, accepted: Str) {
+// These are rules 9 and 12, which don't rely on the model of trimming. One that's joined with an
+// earlier mark gets that one's line breaks at the very end.
+fn expect_as_asked(text: Str, wish: Wish, accepted: Str, is_joined: Bool = false) {
   typed = wish.replacement else panic("it's a suggestion")
-  expect reading(accepted) == reading("{text[..wish.place.start]}{typed}{text[wish.place.end..]}")
+  asked = reading("{text[..wish.place.start]}{typed}{text[wish.place.end..]}")
+  expect reading(accepted).trim_end_chars(line_ends) == asked.trim_end_chars(line_ends)
+  expect is_joined or reading(accepted) == asked
 }
 
 // One that's demoted stays on what's left of it, and quotes a rewrite that does as its reader
@@ -547,4 +579,8 @@ test "the rules hold where readers ask for one edit in different places" {
 
 test "the rules hold where readers retype the words around their edits" {
   for seed in 0..1500 { try_retyping(seed) }
+}
+
+test "the rules hold where readers rewrite the end of the story" {
+  for seed in 0..1500 { try_ending(seed) }
 }

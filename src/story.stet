@@ -4,6 +4,7 @@ import unicode
 import ./span { Span }
 
 pub const byte_order_mark = "\u{feff}"
+pub const line_break_bytes = ascii_set("\r\n")
 
 pub type Story {
   pub readonly text: Text,

@@ -2,13 +2,21 @@
 // the code that joins or settles suggestions.
 import ./marks { Mark }
 import ./span { Span }
-import ./story { Story }
+import ./story { Story, line_break_bytes }
+
+// Line breaks at the very end don't count, unless they're all that differs from the story.
+pub spec fn what_counts(story: Story, reading: [u8]) -> [u8] {
+  claim (result == story.standard) == (reading == story.standard)
+
+  bare = reading.trim_end_chars(line_break_bytes)
+  if bare == story.standard.bytes.trim_end_chars(line_break_bytes) { reading } else { bare }
+}
 
 // How the story would read if this mark alone had its way.
 pub spec fn wish(story: Story, mark: Mark) -> [u8] {
   opaque
   if mark.kind is :suggestion(replacement) {
-    story.reading(mark.span, replacement)
+    what_counts(story, story.reading(mark.span, replacement))
   } else {
     story.standard.bytes
   }
