@@ -17,7 +17,8 @@
    merged is never overwritten, even if I left it out.
 8. However many readers ask for the same edit, and whatever each of them selected, the copy makes
    that edit once at most.
-9. Accepting a joined change alone leaves the story reading just as each of its readers asked.
+9. Accepting a joined change alone leaves the story reading just as each of its readers asked. The
+   line breaks at the very end are those that its lowest-numbered mark asked for.
 10. Nothing that I marked or wrote in my copy is lost or misplaced: each mark is read at the very
     place where I made it, with my words and its replies, or my file is refused.
 11. The same marks give the same merged copy, whether they come in a marked copy or in JSON.
@@ -35,6 +36,8 @@
 - Suggestions that change something are identical if each, accepted alone, leaves the story reading
   the same, wherever their passages are and whoever made them. Spaces count, but not how accents and
   line ends are encoded. They're joined into one change, from the first start to the last end.
+- The line breaks at the very end, which don't count in joining, may be LF, CR LF or CR. A last line
+  that holds only a space does count.
 - A mark that makes a fix and also changes something else isn't identical to the fix alone, so the
   two aren't joined, and both stand unless they conflict.
 - Suggestions conflict if they share a letter, if one inserts inside another, or if both insert at

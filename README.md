@@ -112,6 +112,10 @@ once. If Ana deletes the first "de " of "Salió de de la casa" and Luis the seco
 That goes for one reader's marks too, so two marks that each delete a "no " of "no no no" delete
 only one. To delete two words, use one mark that covers both.
 
+Line breaks at the very end of the story don't count there, so a closing line is added once whether
+it's typed before or after the last one. The joined change gives the text that its lowest-numbered
+mark asked for. They do count for a suggestion that alters nothing else.
+
 A mark that makes a fix and also changes something else isn't identical to the fix alone. If Ana
 suggests «Salió de » → «Salí » and Luis deletes the second "de ", both stand, and accepting both
 gives "Salí la casa".
@@ -134,8 +138,8 @@ The numbers are those of the rules in [NOTES.md](NOTES.md). Three limits apply t
 | 5. No rival is favored | Overlapping suggestions that would change the story in different ways all become comments, in one conflict. So do two identical ones and a different one between them. A suggestion that changes something stands, unless it or one that's joined with it has a rival. Accepting everything makes just the changes that stand, and each is byte for byte what one of its readers asked for. | That a suggestion gets its text from `replace`, how a demoted suggestion is quoted, and that separate conflicts get separate numbers. |
 | 6. The report is complete | The program notes that a mark was widened, divided, demoted, joined or trimmed if it was, and otherwise doesn't. The first of a joined group isn't noted as joined. | Writing those notes out as the report. Noticing that a selection split a letter, and that no piece is counted twice. |
 | 7. Readers' files and the story aren't overwritten | A file is only saved after the system has said that it's neither the story nor one of the readers' files being merged, and the program opens no other file to write. Nothing is written until both outputs have passed the check for a reader's marks. Another program could swap files after the checks. | That this check refuses just the files whose marks could have been merged. That `-o` and `-r` choose the right files. Links, output that the shell sends to a file, keeping the copy and the report apart, and replacing a file whole or not at all. |
-| 8. An edit is made once | Suggestions that would change the story into the same text are joined, wherever they are, and stand or are demoted together. If they stand, they're one change, from their first start to their last end. Texts aren't the same here if one has a lone CR for an LF, or one more line break at the end, so such edits can be made twice ([REVIEWS.md](REVIEWS.md)). | That no other difference in how accents or line ends are encoded keeps two suggestions apart. |
-| 9. A joined change suits all its readers | It gives the very text that one of them asked for, and that reads the same as what each of the others asked for. | |
+| 8. An edit is made once | Suggestions that would change the story into the same text are joined, wherever they are, and stand or are demoted together. If they stand, they're one change, from their first start to their last end. Line breaks at the very end don't keep two apart, unless they're all that's altered. A lone CR for an LF anywhere else does, so such edits can be made twice. | That no other difference in how accents or line ends are encoded keeps two suggestions apart. |
+| 9. A joined change suits all its readers | It gives the very text that one of them asked for, and that reads the same as what each of the others asked for, apart from line breaks at the very end. | That the one is the lowest-numbered. |
 | 10. A marked copy is read faithfully | Cutting a copy into tags loses nothing. Each change, highlight, reply and comment that isn't empty goes into a mark at its place in the copy, and no mark takes in unmarked text there. Each mark is kept, with its writer and comment. The comparison with the story only passes if the two have the same letters, apart from the differences that don't count. | That a good copy is accepted, and what a refusal says. Which tags make one mark, and its exact replacement. A reply's name and words, what it answers, and that it stays with its mark. Which comments are on the whole story. That each mark goes to the same place in the story, also inside a letter. |
 | 11. Marked copies and JSON agree | Nothing. | That thousands of generated readers, who write their marks both ways, get the same marks and the same merged copy. |
 | 12. Trimming keeps the edit | Trimming only drops letters that the passage and its replacement both begin or both end with, and keeps the rest byte for byte. It finds all the whole words and gaps that they share there. | That it drops just what it found, and so never part of a word. That it drops less only if the suggestion changes nothing, or if two line breaks would become one. |

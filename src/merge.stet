@@ -111,7 +111,7 @@ pub fn merge(story: Story, unsorted: [Mark]) -> Merged {
 }
 
 // A change's text is byte for byte what one of its readers asked for, and all of them are joined,
-// so it reads as each of them asked. It runs from their first start to their last end.
+// so it grants the wish of each. It runs from their first start to their last end.
 spec fn are_changes_for(changes: Map<Span, Text>, story: Story, entries: [Entry]) -> Bool {
   opaque
   (every span, text in changes {

@@ -36,18 +36,28 @@ test "comments, and suggestions that change nothing, propose nothing" {
   expect collect(Story("ab"), [comment("Ana", 0, 1), suggestion("Ana", 0, 1, "a")]).is_empty()
 }
 
+test "line breaks at the very end don't count, and the first mark's are kept" {
+  expect joined("a\n", (2, 2, "b\r\n\r"), (1, 1, "\nb")) == [(span(1, 2), "\nb\n", [1, 0])]
+  expect joined("a\nb\n", (1, 3, ""), (2, 3, "")) == [(span(1, 3), "", [0, 1])]
+  expect joined("a\n", (2, 2, "b"), (2, 2, "b \n")).size == 2
+}
+
+test "but they do if they're all that changes" {
+  expect joined("a\n", (1, 1, "\n"), (2, 2, "\n")) == [(span(1, 2), "\n\n", [0, 1])]
+  expect joined("a\n", (1, 2, ""), (2, 2, "\n")).size == 2
+}
+
 test "effects are equal exactly when the rewritten stories are" {
-  text = each("abab", "aaba", "aaaa")
+  text = each("abab", "aaba", "aaaa", "a\na\n", "ab\n\r", "a\n\na", "\n\n\n\n")
+  body = text.trim_end_chars(line_break_bytes)
   var rewrites = List<(Effect, Text)>()
   for start in 0..=4 {
     for end in start..=4 {
-      for replacement in ["", "a", "b", "ab", "ba", "aab"] {
-        rewrites.push(
-          (
-            effect_of(Story(text), span(start, end), replacement),
-            "{text[..start]}{replacement}{text[end..]}",
-          )
-        )
+      for replacement in ["", "a", "b", "ab", "ba", "aab", "\n", "\r", "a\n", "\na"] {
+        rewritten = "{text[..start]}{replacement}{text[end..]}"
+        bare = rewritten.trim_end_chars(line_break_bytes)
+        effect = effect_of(Story(text), body, span(start, end), replacement)
+        rewrites.push((effect, if bare == body { rewritten } else { bare }))
       }
     }
   }

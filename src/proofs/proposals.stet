@@ -10,19 +10,28 @@ spec fn Proposal.is_just(self, marks: [Mark]) -> Bool {
     and @replacement == replacement
 }
 
-// The effect turns one text into the other, and keeps all that it can, at the start first.
-spec fn Effect.turns(self, before: [u8], after: [u8]) -> Bool {
+// The effect makes one text out of the other, and keeps all that it can, at the start first.
+spec fn Effect.spells(self, before: [u8], after: [u8]) -> Bool {
   opaque
-  kept = before.size - @at - @removed
-  kept >= 0
+  kept = @to - @from
+  @at <= before.size
+    and @from <= @to <= before.size
     and after.size == @at + @inserted.size + kept
     and (every i in 0..@at { before[i] == after[i] })
     and (every i in 0..@inserted.size { @inserted[i] == after[@at + i] })
-    and (every i in 0..kept { before[before.size - 1 - i] == after[after.size - 1 - i] })
+    and (every i in 0..kept { before[@to - 1 - i] == after[after.size - 1 - i] })
     and (@at == min(before.size, after.size) or before[@at] != after[@at])
-    and (@removed == 0
+    and (@from == 0
       or @inserted.is_empty()
-      or before[before.size - 1 - kept] != after[after.size - 1 - kept])
+      or before[@to - 1 - kept] != after[after.size - 1 - kept])
+}
+
+// And it only draws on the last line breaks if the two texts differ in nothing else.
+spec fn Effect.turns(self, before: [u8], after: [u8]) -> Bool {
+  opaque
+  body = before.trim_end_chars(line_break_bytes)
+  @spells(before, after)
+    and @to == if after.trim_end_chars(line_break_bytes) == body { before.size } else { body.size }
 }
 
 proof fn effects_tell_readings_apart(
