@@ -568,3 +568,13 @@ test "a closing line is added once, on whichever side of the last line break" wi
         + `{>>#1 Ana suggests this<<}{>>#2 Eva suggests this<<}{>>#3 Luis suggests this<<}`
   })
 }
+
+test "a reply whose tag is padded is still its writer's" with scenarios {
+  with_tool(() => {
+    marked = "Vio la \{==casa==}\{>> ¿Sobra? <<}\{>> ↳ Luis: No. <<}\{>>\t↳↳ Ana: Dale.<<}.\n"
+    ran = merge_files("Vio la casa.\n", [("Ana.md", marked)])
+    expect ran.exit_code == 0 and ran.stderr.starts_with("1 mark:")
+    expect ran.stdout
+      == "Vio la \{==casa==}\{>>#1 Ana:  ¿Sobra? <<}\{>>↳ Luis: No. <<}\{>>↳↳ Ana: Dale.<<}.\n"
+  })
+}
