@@ -26,7 +26,17 @@ const letters: List<Text> = [
 ]
 
 const typed_texts: List<Text> = ["", "", "a", "é", "e\u{301}", "\u{301}", "\r\n", "~>", `{`]
-const remarks: List<Text> = ["Sí: no", " ", " ↳ a: b", "#1", "e\u{301}\r\n", `{++a++}`, "<"]
+
+const remarks: List<Text> = [
+  "Sí: no",
+  " ",
+  " y ↳ a: b",
+  "\n↳ a: b",
+  "#1",
+  "e\u{301}\r\n",
+  `{++a++}`,
+  "<",
+]
 
 fn pick(edit rng: random.Rng, choices: [Text]) -> Text { choices[rng.below(choices.size)] }
 
@@ -90,7 +100,8 @@ fn Reader.add_replies(edit self, depth: Int) -> Text {
     writer = pick(edit @rng, ["Eva", "María José"])
     text = "{@marked.size}{pick(edit @rng, remarks)}"
     gap = pick(edit @rng, ["", " ", "  "])
-    @add_tag("\{>>{"↳".repeat(depth)}{gap}{writer}{gap}:{gap}{text}<<}")
+    padding = pick(edit @rng, ["", " ", "\t", " \t ", "\u{a0}"])
+    @add_tag("\{>>{padding}{"↳".repeat(depth)}{gap}{writer}{gap}:{gap}{text}<<}")
     answers = @add_replies(depth + 1)
     replies.push("\{\"writer\":\"{writer}\",\"text\":{json.quote(text)},\"replies\":{answers}}")
   }

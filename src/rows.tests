@@ -52,3 +52,15 @@ test "a comment that's numbered like ours is refused, and no other" {
   comment = each("#1", "# 1", "#1: a", "#1a b", " #1 a", "#uno a", "1 a")
   expect notes_in("\{>>{comment}<<}") == [note(:loose, 0, 0, comment)]
 }
+
+// Returns the marks, or else why the row is refused.
+fn outcome(marked: Str) -> (List<Note>, Text) {
+  (notes_in(marked), "") catch e { ([], e.message) }
+}
+
+test "a reply is read or refused the same, however its tag is padded" {
+  before = each("", `{==a==}`, `{==a==} `, `{++a++}{>>c<<}`, `{>>c<<}{>>↳ A: 1<<}`)
+  reply = each("↳ B: 2 ", "↳↳B:2", "↳ ↳ B: 2", "↳ B", "↳ : 2", "↳")
+  padding = each(" ", "\t", " \t  ")
+  expect outcome("{before}\{>>{padding}{reply}<<}") == outcome("{before}\{>>{reply}<<}")
+}
