@@ -97,9 +97,11 @@
 - A reply answers the latest mark in its row, or that mark's latest reply with one arrow fewer, even
   if a shallower reply came in between. Only the arrows that begin the comment, with nothing between
   them, count. There's no limit on their number.
-- Spaces and tabs around a reply's name and after its colon are dropped. All else that a reader wrote
-  is kept as typed, with its own accents and line ends. That includes any arrow after a
-  substitution's first, and any opener inside a comment but `{>>`, which is refused as an unclosed tag.
+- Spaces (even no-break ones) and tabs are dropped before a reply's first arrow, around its name and
+  after its colon. A comment with a line break before its arrow isn't a reply.
+- All else that a reader wrote is kept as typed, with its own accents and line ends. That includes any
+  arrow after a substitution's first, and any opener inside a comment but `{>>`, which is refused as
+  an unclosed tag.
 - With its suggestions rejected, a copy has to read as the story, apart from how accents and line
   ends (LF, CR LF or CR) are encoded, a byte-order mark, and line breaks added or lost at the very
   end. A change or a highlight on or after an added line break is refused as a difference.

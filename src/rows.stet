@@ -108,11 +108,7 @@ spec fn offset_of(tokens: [Token], index: Int) -> Int {
 spec fn has(note: Note, token: Token, at: Int) -> Bool {
   if token.tag == :comment {
     return note.end == at
-      and if token.added.starts_with("↳") {
-        note.thread.has(token)
-      } else {
-        note.comment == token.added
-      }
+      and if is_reply(token) { note.thread.has(token) } else { note.comment == token.added }
   }
 
   note.start <= at

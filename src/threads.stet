@@ -13,7 +13,11 @@ data Answer { reply: Reply, parent: Size? }
 
 pub fn Thread.new() -> Thread { Thread { levels: [] } }
 
-pub fn is_reply(comment: Token) -> Bool { comment.added.starts_with(arrow) }
+pub fn is_reply(comment: Token) -> Bool {
+  claim if comment.added.starts_with("↳") { result }
+
+  unpadded(comment.added).starts_with(arrow)
+}
 
 pub fn Thread.add(edit self, comment: Token) {
   require is_reply(comment)
@@ -47,7 +51,7 @@ pub spec fn Thread.has(self, comment: Token) -> Bool {
 
 // Also returns the reply's level.
 fn parse(comment: Str) -> (Size, Reply)? {
-  var level = 0, rest = try comment.strip_prefix(arrow)
+  var level = 0, rest = try unpadded(comment).strip_prefix(arrow)
   while rest.strip_prefix(arrow) is some(after) {
     level += 1
     rest = after
@@ -55,8 +59,10 @@ fn parse(comment: Str) -> (Size, Reply)? {
 
   (name, some(words)) = rest.cut(':') else return none
   writer = try Writer.of(unicode.trim_where(name, is_spacing))
-  (level, Reply { writer, text: unicode.split_prefix_where(words, is_spacing).1 })
+  (level, Reply { writer, text: unpadded(words) })
 }
+
+fn unpadded(text: Str) -> Str { unicode.split_prefix_where(text, is_spacing).1 }
 
 fn is_spacing(character: Char) -> Bool { character.is_space() and character is not '\n' | '\r' }
 
