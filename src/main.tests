@@ -578,3 +578,23 @@ test "a reply whose tag is padded is still its writer's" with scenarios {
       == "Vio la \{==casa==}\{>>#1 Ana:  ¿Sobra? <<}\{>>↳ Luis: No. <<}\{>>↳↳ Ana: Dale.<<}.\n"
   })
 }
+
+test "a blank line that's typed with LF is kept in a story with CR line ends" with scenarios {
+  with_tool(() => {
+    marked = "Llovía.\n\{++\n++}Vio la casa.\n\{~~\nSe~>\nY se~~} fue.\n"
+    ran = merge_files("Llovía.\rVio la casa.\r\rSe fue.\r", [("Ana.md", marked)])
+    expect ran.exit_code == 0
+    expect ran.stderr.contains("0 widened, 0 divided, 0 demoted, 0 joined, 1 trimmed")
+    expect ran.stdout
+      == "Llovía.\r\{++\r++}\{>>#1 Ana suggests this<<}Vio la casa.\r\r"
+        + "\{~~Se~>Y se~~}\{>>#2 Ana suggests this<<} fue.\r"
+  })
+}
+
+test "and so is one that's typed with CR in a story with LF" with scenarios {
+  with_tool(() => {
+    ran = merge_files("Llovía.\nSe fue.\n", [("Ana.md", "Llovía.\{++\r++}\rSe fue.\r")])
+    expect ran.exit_code == 0 and ran.stderr.contains("0 widened, 0 divided, 0 demoted")
+    expect ran.stdout == "Llovía.\{++\n++}\{>>#1 Ana suggests this<<}\nSe fue.\n"
+  })
+}
