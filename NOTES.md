@@ -24,6 +24,7 @@
 11. The same marks give the same merged copy, whether they come in a marked copy or in JSON.
 12. Accepting my trimmed suggestion alone leaves the story reading just as I asked.
 13. Suggestions join and conflict just as they would if their readers had selected only what's left.
+14. Two line breaks never become one because my file and the story spell them differently.
 
 ## Other rules
 - The words that the program adds are in English.

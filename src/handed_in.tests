@@ -1,9 +1,10 @@
-// Tries rules 10 and 11 of NOTES.md on generated readers, who each write the same marks twice: in a
-// copy of the story, and in JSON.
+// Tries rules 10, 11 and 14 of NOTES.md on generated readers, who each write the same marks twice:
+// in a copy of the story, and in JSON.
 import json
 import random
 import unicode
 import ./copies
+import ./helpers { texts_of }
 import ./manuscript
 import ./marks { Mark, Problems }
 import ./merge
@@ -234,6 +235,46 @@ test "an untracked edit is refused, unless the copy still reads as the story" {
 
     for marked in [edited, "{text[..start]}\{=={typed}==}{text[end..]}"] {
       expect copies.read(Story(text), "f", "Ana", marked) fails Problems { .. }
+    }
+  }
+}
+
+fn accepted_alone(story: Story, found: [Mark]) -> Text {
+  [Mark { kind: :suggestion(replacement), span, .. }] = found else panic("it's one suggestion")
+  each_letter = unicode.graphemes(story.text).list()
+  each_letter[..span.start].join("") + replacement + each_letter[span.end..].join("")
+}
+
+test "a change leaves the story with the lines of its reader's copy, however each spells them" {
+  line_end = each("\n", "\r\n", "\r")
+  for text in texts_of(["a", "\n", "\r"], 4) {
+    story = Story("{text}.")
+    hers = reading(story.text).replace("\n", line_end)
+    for start in 0..hers.size {
+      for end in start..hers.size {
+        for typed in texts_of(["a", line_end], 3) {
+          marked = "{hers[..start]}\{~~{hers[start..end]}~>{typed}~~}{hers[end..]}"
+          expect reading(accepted_alone(story, copies.read(story, "f", "Ana", marked)))
+            == reading("{hers[..start]}{typed}{hers[end..]}")
+        }
+      }
+    }
+  }
+}
+
+test "in JSON, each line break that's typed or left in the story is still one of its own" {
+  for text in texts_of(["a", "\n", "\r"], 4) {
+    story = Story(text)
+    edges = offsets_of(text).filter(at => unicode.grapheme_start(text, at) == at)
+    for index, start in edges {
+      for end in edges[index..] {
+        for typed in texts_of(["a", "\n", "\r"], 3) {
+          fields = "\"start\":{start},\"end\":{end},\"replace\":{json.quote(typed)}"
+          found = marks.read(story, "f", `{"writer":"Ana","marks":[{` + fields + "}]}")
+          expect reading(accepted_alone(story, found))
+            == reading(text[..start]) + reading(typed) + reading(text[end..])
+        }
+      }
     }
   }
 }

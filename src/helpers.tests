@@ -11,3 +11,10 @@ pub fn comment(writer: Str, start: Size, end: Size, text: Str = "") -> Mark {
 pub fn suggestion(writer: Str, start: Size, end: Size, replacement: Str) -> Mark {
   Mark { ..comment(writer, start, end), kind: :suggestion(replacement) }
 }
+
+// Returns every text that's made of this many scraps or fewer.
+pub fn texts_of(scraps: [Text], length: Int) -> List<Text> {
+  if length == 0 { return [""] }
+  shorter = texts_of(scraps, length - 1)
+  scraps.flat_map(scrap => shorter.map(text => scrap + text)) + [""]
+}

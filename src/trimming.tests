@@ -1,5 +1,5 @@
 import unicode
-import ./helpers { span }
+import ./helpers { span, texts_of }
 
 // Trims a suggestion on all of the text, and shows what's left in brackets.
 fn trimmed(text: Str, typed: Str) -> Text {
@@ -67,12 +67,6 @@ fn reading(text: Str) -> List<Text> {
   var spaced = unicode.nfc(text.replace("\r\n", "\n").replace("\r", "\n"))
   for gap in [" ", "\n"] { spaced = spaced.replace(gap, "|{gap}|") }
   spaced.split('|').filter(each => not each.is_empty()).map(each => "{each}")
-}
-
-fn texts_of(scraps: [Text], length: Int) -> List<Text> {
-  if length == 0 { return [""] }
-  shorter = texts_of(scraps, length - 1)
-  scraps.flat_map(scrap => shorter.map(text => scrap + text)) + [""]
 }
 
 test "any short suggestion loses just the words and gaps that both sides begin and end with" {
