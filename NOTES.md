@@ -1,9 +1,10 @@
 # Notes
 
 ## Open questions
-- **Should a lone CR read as an LF everywhere?** It does in trimming, and in comparing a marked copy
-  with the story. It doesn't in quotes, in joining, or in telling whether a suggestion changes
-  nothing. So two readers who add the same line, one with a lone CR, aren't joined.
+- **Should rule 14 cover two changes that are accepted together?** It holds for each one alone. If
+  one deletes all that's between a CR of the story and an LF that another inserts, accepting both
+  fuses those. Always spelling typed line breaks as the story does would prevent that, but the ticket
+  says that they stay as typed.
 
 ## Rules that must always hold
 1. Rejecting all suggestions gives back my story, character for character.
@@ -33,6 +34,11 @@
 - A quote matches however its accents and line ends are encoded. It only matches part of a letter if
   it matches whole letters nowhere, and that part has to be encoded as in the story. It's then
   reported as widened. The rest of the letter stays, so "cafe" → "bar" can turn "café" into "baŕ".
+- Where a typed line break would fuse with the story's, and the story's spelling would then fuse at the
+  suggestion's other end, its line breaks are spelled CR LF (rule 14). Half of a CR LF that a
+  suggestion leaves behind counts as typed.
+- A deletion that would bring a CR and an LF of the story together keeps both line breaks (rule 14).
+  It's widened to take in the CR, which becomes a CR LF.
 - Offsets don't count a byte-order mark, which the copy keeps.
 - Suggestions that change something are identical if each, accepted alone, leaves the story reading
   the same, wherever their passages are and whoever made them. Spaces count, but not how accents and

@@ -104,6 +104,10 @@ If a suggestion is trimmed, its comment becomes a mark of its own, with its repl
 reader marked. The report gives both the same origin, such as "Ana.md, mark 1". A suggestion that
 isn't trimmed, or has no comment, stays one mark and keeps its replies.
 
+A CR right before an LF reads as one line break. So where one that a reader typed would fuse with a
+whole one of the story's, that suggestion's line breaks are spelled as the story spells that one.
+Elsewhere they stay as typed.
+
 Suggestions that would each change the story into the same text are joined, and their edit is made
 once. If Ana deletes the first "de " of "Salió de de la casa" and Luis the second, the copy has:
 
@@ -127,7 +131,8 @@ The numbers are those of the rules in [NOTES.md](NOTES.md). Three limits apply t
 - The steps that read a file, place its marks and trim them are proved one by one, as far as the table
   says. That each gets the right input from the one before is only tested, and so is gathering the
   marks of all the files.
-- In rules 5, 8 and 9, a suggestion means what's left of it after trimming.
+- In rules 5, 8 and 9, a suggestion means what's left of it after its line breaks are respelled and
+  it's trimmed.
 
 | Rule | Proved | Only tested |
 |-|-|-|
@@ -144,6 +149,7 @@ The numbers are those of the rules in [NOTES.md](NOTES.md). Three limits apply t
 | 11. Marked copies and JSON agree | Nothing. | That thousands of generated readers, who write their marks both ways, get the same marks and the same merged copy. |
 | 12. Trimming keeps the edit | Trimming only drops letters that the passage and its replacement both begin or both end with, and keeps the rest byte for byte. It finds all the whole words and gaps that they share there. | That it drops just what it found, and so never part of a word. That it drops less only if the suggestion changes nothing, or if two line breaks would become one. |
 | 13. Only what's left joins or conflicts | The same as for rules 5 and 8. | That every suggestion is trimmed before it's merged. That what's left would lose no more if it had been selected, and that 20,000 retyped edits give the same copy as exact ones. |
+| 14. Line breaks stay apart | Nothing. | That no line break is lost when one suggestion is accepted, for every short story, passage and replacement, in a marked copy and in JSON. |
 
 It's proved that `merge` only succeeds if the writes of both the copy and the report did.
 Refusing a marks file that's named twice is only tested.

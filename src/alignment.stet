@@ -53,7 +53,13 @@ pub fn Alignment.is_past(self, story: Story, byte: Size, place: Size) -> Bool {
 }
 
 // Selects in the story what these bytes select in the text.
-pub fn Alignment.select(self, story: Story, start: Size, end: Size) -> Selection {
+pub fn Alignment.select(
+  self,
+  story: Story,
+  start: Size,
+  end: Size,
+  is_change: Bool = false,
+) -> Selection {
   require start <= end
   claim fails == (end > @edges[@edges.size - 1])
   claim if succeeds and @fits(story) { result.span.end <= story.letter_count() }
@@ -68,12 +74,12 @@ pub fn Alignment.select(self, story: Story, start: Size, end: Size) -> Selection
   }
 
   if end > @end().byte { fail @end() }
-  first = @point(story, start)
-  last = @point(story, end)
+  first = @point(story, start, is_change)
+  last = @point(story, end, is_change)
   Selection { span: first.span.hull(last.span), before: first.before, after: last.after }
 }
 
-fn Alignment.point(self, story: Story, byte: Size) -> Selection {
+fn Alignment.point(self, story: Story, byte: Size, is_change: Bool = false) -> Selection {
   at = max(byte, @edges[0])  // A tag before a byte-order mark is at the start of the story.
   letter = @edges.partition_point(edge => edge <= at) - 1
   if @edges[letter] == at {
@@ -82,13 +88,16 @@ fn Alignment.point(self, story: Story, byte: Size) -> Selection {
 
   typed = (@text[@edges[letter]..at], @text[at..@edges[letter + 1]])
   (before, after) = cut_after(story.letter(letter), typed.0) else typed
+  span = Span { start: letter, end: letter + 1 }
+  if not after.is_empty() { return Selection { span, before, after } }
 
-  // The middle of a CR LF is the end of the story's lone CR.
-  if after.is_empty() {
-    return Selection { span: Span { start: letter + 1, end: letter + 1 } }
+  // The middle of a CR LF is the end of the story's lone CR. But a change there makes a line break
+  // of each half, so it needs both, unless the LF may just have been added at the very end.
+  if is_change and span.end < @end().letter {
+    return Selection { span, before: typed.0, after: typed.1 }
   }
 
-  Selection { span: Span { start: letter, end: letter + 1 }, before, after }
+  Selection { span: Span { start: span.end, end: span.end } }
 }
 
 // Cuts a letter after the part that reads as `head`. Returns none if its spelling has no such part.

@@ -92,7 +92,7 @@ fn place_all(
     if note.form is :loose and aligned.is_past(story, note.start, last_line_end) {
       placed.push(Placed { mark: general })
     } else {
-      selection = aligned.select(story, note.start, note.end)
+      selection = aligned.select(story, note.start, note.end, is_change: note.form is :change(_))
       replacement: Text? = if note.form is :change(typed) { typed } else { none }
       placed.push(marks.on_selection(story, general, selection, replacement))
     }

@@ -76,3 +76,8 @@ expect complaint("a\nb", "a\n\{--b") == `line 2: {-- has no --}`
 expect read(Story("a"), "x/ .md", " ", "a") fails Problems {
   lines: ["x/ .md: the file's name leaves a blank writer"],
 }
+
+test "an LF that an editor added after the story's last CR isn't part of a change" {
+  mark = read_copy("a\r", "a\r\{++b++}\n")[0]
+  expect mark.kind == :suggestion("b") and mark.span == span(2, 2)
+}

@@ -211,10 +211,13 @@ test "a change anywhere in a respelled copy does to the story what it did to the
 
     each_letter = unicode.graphemes(story.text).list()
     accepted = each_letter[..span.start].join("") + replacement + each_letter[span.end..].join("")
-    wanted = text[..start].replace("\r\n", "\n") + typed + text[end..].replace("\r\n", "\n")
-    expect reading(accepted) == reading(wanted)
+    expect reading(accepted) == reading("{text[..start]}{typed}{text[end..]}")
 
-    // A line end that's trimmed away stays as the story encodes it.
+    // A line end that's trimmed away stays as the story encodes it, and half of one is respelled if
+    // it would fuse with the next.
+    var head = text[..start].replace("\r\n", "\n")
+    if typed.is_empty() and text[end..].starts_with("\r\n") { head = head.replace("\r", "\n") }
+    wanted = head + typed + text[end..].replace("\r\n", "\n")
     if trimmed_from is none { expect unicode.nfc(accepted) == unicode.nfc(wanted) }
   }
 }

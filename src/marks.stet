@@ -1,6 +1,7 @@
 // Reads a file of readers' marks, and anchors each one in the story.
 import json { Json }
 import unicode
+import ./line_breaks
 import ./span { Span }
 import ./story { Selection, Story, standard_spelling }
 import ./trimming
@@ -217,7 +218,8 @@ pub fn on_selection(
   }
 
   typed = replacement else return Placed { mark: comment }
-  suggestion = trim(story, suggest(story, comment, "{selection.before}{typed}{selection.after}"))
+  asked = line_breaks.keep_apart(story, selection.span, selection.before + typed + selection.after)
+  suggestion = trim(story, suggest(story, comment, asked))
   if suggestion.trimmed_from is none or general.comment.is_empty() {
     return Placed { mark: suggestion }
   }

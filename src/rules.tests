@@ -220,6 +220,29 @@ fn rewritten(text: Str, start: Int, end: Int, replacement: Str) -> Text {
   standard("{text[..start]}{replacement}{text[end..]}")
 }
 
+// If two line breaks would become one, the suggestion is on whole letters, and its own are spelled
+// as the story's that they'd fuse with, or failing that as CR LF. A deletion leaves an LF.
+fn Wish.with_lines_kept(self, text: Str) -> Wish {
+  typed = @replacement else return self
+  start = edges_of(text).last_where(edge => edge <= @place.start) else panic("0 is an edge")
+  end = edges_of(text).first_where(edge => edge >= @place.end) else panic("the end is an edge")
+  middle = "{text[start..@place.start]}{typed}{text[@place.end..end]}"
+  if keeps_lines([text[..start], middle, text[end..]]) { return self }
+
+  line_end = if keeps_lines([text[..start], middle]) { "\n" } else { "\r" }
+  letters_typed = unicode.graphemes(middle).list()
+  spellings = [line_end, "\r\n"].map(spelling => {
+    letters_typed.map(each => if reading(each) == "\n" { "{spelling}" } else { "{each}" }).join("")
+  })
+
+  replacement = spellings.first_where(each => keeps_lines([text[..start], each, text[end..]]))
+  Wish { ..self, place: Place { ..@place, start, end }, replacement: replacement else "\n" }
+}
+
+fn keeps_lines(parts: [Str]) -> Bool {
+  reading(parts.join("")).count("\n") == parts.sum(part => reading(part).count("\n"))
+}
+
 // Line breaks at the very end don't tell two outcomes apart, unless nothing else was changed.
 fn what_counts(text: Str, outcome: Str) -> Text {
   bare = outcome.trim_end_chars(line_ends)
@@ -310,7 +333,7 @@ fn overlap(a: Rewrite, b: Rewrite) -> Bool {
 fn groups_of(text: Str, wishes: [Wish]) -> List<List<Rewrite>> {
   var groups = Map<Text, List<Rewrite>>()
   for wish in wishes {
-    rewrite = wish.rewrite(text) else continue
+    rewrite = wish.with_lines_kept(text).rewrite(text) else continue
     groups.get_or_insert(what_counts(text, rewrite.outcome), []).push(rewrite)
   }
 
@@ -439,8 +462,9 @@ fn expect_rules(text: Str, wishes: [Wish]) {
   groups = groups_of(text, wishes)
   standing = groups.filter(group => not groups.any(other => are_rivals(group, other)))
   expect spots.count(spot => spot.replacement is not none) == standing.size
-  for wish in wishes {
-    selected = (wish.place.start, wish.place.end)
+  for written in wishes {
+    wish = written.with_lines_kept(text)
+    selected = (written.place.start, written.place.end)
     (whole, left) = if wish.rewrite(text) is some(rewrite) {
       (whole_letters(text, wish, edges), (rewrite.start, rewrite.end))
     } else {
@@ -451,7 +475,7 @@ fn expect_rules(text: Str, wishes: [Wish]) {
     var shown = marks_by(wish.writer, spots, paragraphs)
     is_split = left != whole and not wish.note.is_empty()
     expect shown.size == if is_split { 2 } else { 1 }
-    expect_thread(wish, shown[0])
+    expect_thread(written, shown[0])
     expect spots.sum(spot => spot.comments.sum(each => each.count(wish.writer)))
       == shown.sum(each => each.spots.size) + wish.thread.comments.size
     if is_split {

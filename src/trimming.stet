@@ -1,4 +1,5 @@
 // Trims a suggestion to the words that it changes.
+import ./line_breaks { fuse }
 import ./span { Span }
 import ./story { Story, are_alike, read_alike }
 
@@ -97,8 +98,6 @@ fn keep_line_breaks_apart(story: Story, span: Span, typed: Story, shared: Cut) -
     }
   }
 }
-
-fn fuse(left: Str, right: Str) -> Bool { left.ends_with("\r") and right.starts_with("\n") }
 
 // The rest is what the claims above mean.
 
