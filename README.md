@@ -124,6 +124,23 @@ A mark that makes a fix and also changes something else isn't identical to the f
 suggests «Salió de » → «Salí » and Luis deletes the second "de ", both stand, and accepting both
 gives "Salí la casa".
 
+## Limits
+- **A lone CR isn't an LF** in quotes, in joining, or in telling whether a suggestion changes nothing.
+  So the same line can be added twice if only one suggestion has a CR, whether typed or respelled. In
+  a story with CR line ends, a passage that's retyped unchanged with LFs counts as a change.
+- **A shared fix can be made twice** after trimming. «la casa» → «la vieja casa» and «la casa» → «la
+  vieja casona» both stand, and give "la vieja vieja casona".
+- **A rewrite that only adds to a word doesn't conflict with deleting it.** «casa» → «casa vieja» is
+  trimmed to an insertion, so both stand.
+- **A move is two suggestions.** If only its insertion is demoted, accepting everything loses the text.
+- **A comment between a deletion and its insertion parts them,** so that one may stand alone.
+- **A reply's name is all that's before its first colon.** `↳ a las 10:30` is a reply by "a las 10".
+- **Copies with the same name have the same writer.** `ana/cuento.md` and `luis/cuento.md` are both by
+  "cuento". A file name that isn't UTF-8 gives a garbled writer.
+- **A quote can match half a letter.** Where "está" has a separate accent, "esta" → "está" gives it two.
+- **`occurrence` counts matches that overlap.** "no, no" appears twice in "no, no, no".
+- **`> out 2> out` writes the report over the start of the copy.** Use `> out 2>&1`, or `-o` and `-r`.
+
 ## How sure it is
 The numbers are those of the rules in [NOTES.md](NOTES.md). Three limits apply to all of them:
 - The proofs take letters and their spellings from the Unicode library. They compare texts a letter at

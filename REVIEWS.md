@@ -1,4 +1,6 @@
 # Reviews
+Both bugs below have been fixed, and so have the first review's cases 1, 3 and 5 and the second's
+case 7. The owner has kept the others as built, and README.md gives them as limits.
 
 ## 2027-01-07, after trimming (fb8a5e7)
 I found one bug, a small one.
