@@ -88,7 +88,8 @@
   change that joined suggestions make.
 - A suggestion is widened to whole letters before it's trimmed, and the report lists both.
 - Trimming keeps a space that carries an accent together with it (rule 4). It also keeps a line break
-  if dropping it would put a CR right before an LF, and so make one line break of two (rule 12).
+  if dropping it would put a CR right before an LF, and so make one line break of two (rule 12). Line
+  breaks are respelled before trimming, and not after it.
 - The report heads a trimmed suggestion with the passage that it had, and then gives what's left. Its
   first line always ends with their count.
 
