@@ -1,10 +1,7 @@
 # Notes
 
 ## Open questions
-- **Should rule 14 cover two changes that are accepted together?** It holds for each one alone. If
-  one deletes all that's between a CR of the story and an LF that another inserts, accepting both
-  fuses those. Always spelling typed line breaks as the story does would prevent that, but the ticket
-  says that they stay as typed.
+There are none.
 
 ## Rules that must always hold
 1. Rejecting all suggestions gives back my story, character for character.
@@ -25,7 +22,8 @@
 11. The same marks give the same merged copy, whether they come in a marked copy or in JSON.
 12. Accepting my trimmed suggestion alone leaves the story reading just as I asked.
 13. Suggestions join and conflict just as they would if their readers had selected only what's left.
-14. Two line breaks never become one because my file and the story spell them differently.
+14. When my change is accepted alone, two line breaks never become one because my file and the story
+    spell them differently.
 
 ## Other rules
 - The words that the program adds are in English.

@@ -128,6 +128,8 @@ gives "Salí la casa".
 - **A lone CR isn't an LF** in quotes, in joining, or in telling whether a suggestion changes nothing.
   So the same line can be added twice if only one suggestion has a CR, whether typed or respelled. In
   a story with CR line ends, a passage that's retyped unchanged with LFs counts as a change.
+- **Two changes that are accepted together can make one line break of two.** If one deletes all that's
+  between a CR of the story and an LF that the other inserts, those then read as one CR LF.
 - **A shared fix can be made twice** after trimming. «la casa» → «la vieja casa» and «la casa» → «la
   vieja casona» both stand, and give "la vieja vieja casona".
 - **A rewrite that only adds to a word doesn't conflict with deleting it.** «casa» → «casa vieja» is
