@@ -11,18 +11,17 @@ There are none.
 5. If suggestions conflict, all of them become comments, and none is favored. If nobody's
    conflicts with mine, it stays a suggestion.
 6. The report tells me of every anchor that was widened, divided, demoted or trimmed.
-7. The story and the readers' files are never overwritten. A reader's file whose marks could have been
-   merged is never overwritten, even if I left it out.
+7. The story is never overwritten. Nor is a reader's file that I named, or one that I left out whose
+   marks could have been merged.
 8. However many readers ask for the same edit, and whatever each of them selected, the copy makes
    that edit once at most.
-9. Accepting a joined change alone leaves the story reading just as each of its readers asked. The
-   line breaks at the very end are those that its lowest-numbered mark asked for.
+9. Accepting my suggestion alone leaves the story reading just as I asked, even if it was trimmed or
+   joined. A joined change has the line breaks at the very end that its lowest-numbered mark asked for.
 10. Nothing that I marked or wrote in my copy is lost or misplaced: each mark is read at the very
     place where I made it, with my words and its replies, or my file is refused.
 11. The same marks give the same merged copy, whether they come in a marked copy or in JSON.
-12. Accepting my trimmed suggestion alone leaves the story reading just as I asked.
-13. Suggestions join and conflict just as they would if their readers had selected only what's left.
-14. When my change is accepted alone, two line breaks never become one because my file and the story
+12. Suggestions join and conflict just as they would if their readers had selected only what's left.
+13. When my change is accepted alone, two line breaks never become one because my file and the story
     spell them differently.
 
 ## Other rules
@@ -33,9 +32,9 @@ There are none.
   it matches whole letters nowhere, and that part has to be encoded as in the story. It's then
   reported as widened. The rest of the letter stays, so "cafe" → "bar" can turn "café" into "baŕ".
 - Where a typed line break would fuse with the story's, and the story's spelling would then fuse at the
-  suggestion's other end, its line breaks are spelled CR LF (rule 14). Half of a CR LF that a
+  suggestion's other end, its line breaks are spelled CR LF (rule 13). Half of a CR LF that a
   suggestion leaves behind counts as typed.
-- A deletion that would bring a CR and an LF of the story together keeps both line breaks (rule 14).
+- A deletion that would bring a CR and an LF of the story together keeps both line breaks (rule 13).
   It's widened to take in the CR, which becomes a CR LF.
 - Offsets don't count a byte-order mark, which the copy keeps.
 - Suggestions that change something are identical if each, accepted alone, leaves the story reading
@@ -86,7 +85,7 @@ There are none.
   change that joined suggestions make.
 - A suggestion is widened to whole letters before it's trimmed, and the report lists both.
 - Trimming keeps a space that carries an accent together with it (rule 4). It also keeps a line break
-  if dropping it would put a CR right before an LF, and so make one line break of two (rule 12). Line
+  if dropping it would put a CR right before an LF, and so make one line break of two (rule 9). Line
   breaks are respelled before trimming, and not after it.
 - The report heads a trimmed suggestion with the passage that it had, and then gives what's left. Its
   first line always ends with their count.

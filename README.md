@@ -164,11 +164,11 @@ The numbers are those of the rules in [NOTES.md](NOTES.md). Three limits apply t
 | 7. Readers' files and the story aren't overwritten | A file is only saved after the system has said that it's neither the story nor one of the readers' files being merged, and the program opens no other file to write. Nothing is written until both outputs have passed the check for a reader's marks. Another program could swap files after the checks. | That this check refuses just the files whose marks could have been merged. That `-o` and `-r` choose the right files. Links, output that the shell sends to a file, keeping the copy and the report apart, and replacing a file whole or not at all. |
 | 8. An edit is made once | Suggestions that would change the story into the same text are joined, wherever they are, and stand or are demoted together. If they stand, they're one change, from their first start to their last end. Line breaks at the very end don't keep two apart, unless they're all that's altered. A lone CR for an LF anywhere else does, so such edits can be made twice. | That no other difference in how accents or line ends are encoded keeps two suggestions apart. |
 | 9. A joined change suits all its readers | It gives the very text that one of them asked for, and that reads the same as what each of the others asked for, apart from line breaks at the very end. | That the one is the lowest-numbered. |
+| 9. Trimming keeps the edit | Trimming only drops letters that the passage and its replacement both begin or both end with, and keeps the rest byte for byte. It finds all the whole words and gaps that they share there. | That it drops just what it found, and so never part of a word. That it drops less only if the suggestion changes nothing, or if two line breaks would become one. |
 | 10. A marked copy is read faithfully | Cutting a copy into tags loses nothing. Each change, highlight, reply and comment that isn't empty goes into a mark at its place in the copy, and no mark takes in unmarked text there. Each mark is kept, with its writer and comment. The comparison with the story only passes if the two have the same letters, apart from the differences that don't count. | That a good copy is accepted, and what a refusal says. Which tags make one mark, and its exact replacement. Which comments are replies. A reply's name and words, what it answers, and that it stays with its mark. Which comments are on the whole story. That each mark goes to the same place in the story, also inside a letter. |
 | 11. Marked copies and JSON agree | Nothing. | That thousands of generated readers, who write their marks both ways, get the same marks and the same merged copy. |
-| 12. Trimming keeps the edit | Trimming only drops letters that the passage and its replacement both begin or both end with, and keeps the rest byte for byte. It finds all the whole words and gaps that they share there. | That it drops just what it found, and so never part of a word. That it drops less only if the suggestion changes nothing, or if two line breaks would become one. |
-| 13. Only what's left joins or conflicts | The same as for rules 5 and 8. | That every suggestion is trimmed before it's merged. That what's left would lose no more if it had been selected, and that 20,000 retyped edits give the same copy as exact ones. |
-| 14. Line breaks stay apart | Nothing. | That no line break is lost when one suggestion is accepted, for every short story, passage and replacement, in a marked copy and in JSON. |
+| 12. Only what's left joins or conflicts | The same as for rules 5 and 8. | That every suggestion is trimmed before it's merged. That what's left would lose no more if it had been selected, and that 20,000 retyped edits give the same copy as exact ones. |
+| 13. Line breaks stay apart | Nothing. | That no line break is lost when one suggestion is accepted, for every short story, passage and replacement, in a marked copy and in JSON. |
 
 It's proved that `merge` only succeeds if the writes of both the copy and the report did.
 Refusing a marks file that's named twice is only tested.

@@ -1,4 +1,4 @@
-// Tries rules 10, 11 and 14 of NOTES.md on generated readers, who each write the same marks twice:
+// Tries rules 10, 11 and 13 of NOTES.md on generated readers, who each write the same marks twice:
 // in a copy of the story, and in JSON.
 import json
 import random

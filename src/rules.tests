@@ -553,7 +553,7 @@ fn expect_change(text: Str, wish: Wish, wanted: Rewrite, own: [Spot]) {
   expect_as_asked(text, wish, accepted, is_joined: wanted.writer != wish.writer)
 }
 
-// These are rules 9 and 12, which don't rely on the model of trimming. One that's joined with an
+// This is rule 9, which doesn't rely on the model of trimming. One that's joined with an
 // earlier mark gets that one's line breaks at the very end.
 fn expect_as_asked(text: Str, wish: Wish, accepted: Str, is_joined: Bool = false) {
   typed = wish.replacement else panic("it's a suggestion")
