@@ -598,3 +598,108 @@ test "and so is one that's typed with CR in a story with LF" with scenarios {
     expect ran.stdout == "Llovía.\{++\n++}\{>>#1 Ana suggests this<<}\nSe fue.\n"
   })
 }
+
+test "text that looks like CriticMarkup is written in parts" with scenarios {
+  with_tool(() => {
+    from_ana = `{"writer": "Ana", "marks": [{"quote": "a~>b", "comment": "Raro <<} ¿no?"}]}`
+    ran = merge_files("Escribió \{++así++} y a~>b.\n", [("ana.json", from_ana)])
+    expect ran.exit_code == 0
+      and ran.stderr.contains("divided where its text looks like CriticMarkup")
+    expect ran.stdout
+      == `Escribió {{>><<}++así++} y {==a~==}{==>b==}{>>#1 Ana: Raro <\<} ¿no?<<}` + ".\n"
+  })
+}
+
+test "reject undoes every kind of tag, and joins text that was written in parts" with scenarios {
+  with_tool(() => {
+    write_file(
+      "copia.md",
+      "Escribió \{\{>><<}++así++} y \{==a~==}\{==>b==}\{>>#1 Ana<<}.\r\n"
+        + "Vio \{--la --}\{++una ++}\{~~casa~>torre~~} y un cafe\u{301}.\n",
+    )
+    expect run_command("reject copia.md")
+      == CommandResult { stdout: "Escribió \{++así++} y a~>b.\r\nVio la casa y un cafe\u{301}.\n" }
+  })
+}
+
+test "reject gives the line of a tag that isn't closed" with scenarios {
+  with_tool(() => {
+    write_file("copia.md", "Llovía.\nVio \{--la casa.\n")
+    expect run_command("reject copia.md") == refusal(1, `copia.md, line 2: {-- has no --}`)
+  })
+}
+
+test "a quote that appears twice is refused, even beside a good mark" with scenarios {
+  with_tool(() => {
+    from_ana = `{"writer": "Ana", "marks": [{"quote": "casa", "comment": "Bien."}, `
+      + `{"quote": "la", "replace": "una"}]}`
+    expect merge_files("Vio la casa y la torre.\n", [("ana.json", from_ana)])
+      == refusal(1, `ana.json, mark 2: «la» appears 2 times, so say which with "occurrence"`)
+  })
+}
+
+test "the report can be printed on standard output while the copy is saved" with scenarios {
+  with_tool(() => {
+    files = [
+      ("Luis.md", "Llovía.\n\{==Vio la==}\{>>¿Quién?<<} \{~~casa vieja~>choza~~}.\n"),
+      ("Ana.md", "Llovía\{~~.\nVio~>. Vio~~} la \{~~casa~>torre~~} vieja.\n"),
+    ]
+    ran = merge_files("Llovía.\nVio la casa vieja.\n", files, "-o copia.md -r /dev/stdout")
+    expect ran.exit_code == 0
+    expect ran.stdout == """
+      4 marks: 0 widened, 1 divided, 2 demoted, 0 joined, 1 trimmed
+
+      #1 Ana (Ana.md, mark 1) «.¶Vio» at 1:7
+        trimmed to «¶» → « » at 1:8
+
+      #3 Ana (Ana.md, mark 2) «casa» at 2:8
+        demoted to a comment, as it's one of the alternatives in conflict 1
+
+      #4 Luis (Luis.md, mark 2) «casa vieja» at 2:8
+        divided into 2 parts: «casa» at 2:8, « vieja» at 2:12
+        demoted to a comment, as it's one of the alternatives in conflict 1
+
+      """
+  })
+}
+
+test "one JSON file can hold several writers, offsets and a comment on the whole story"
+    with scenarios {
+  with_tool(() => {
+    written = `{"writer": "Ana", "marks": [{"comment": "Muy breve.", "replies": [`
+      + `{"writer": "Luis", "text": "No.", "replies": [{"writer": "Ana", "text": "Sí."}]}]}, `
+      + `{"writer": "Eva", "start": 9, "end": 13, "quote": "casa", "replace": "choza"}, `
+      + `{"start": 5, "end": 5, "comment": "Pausa."}]}`
+    ran = merge_files("\u{feff}👍 Vio la casa.\n", [("taller.json", written)])
+    expect ran.exit_code == 0
+    expect ran.stderr == "3 marks: 0 widened, 0 divided, 0 demoted, 0 joined, 0 trimmed\n"
+    expect ran.stdout
+      == "\u{feff}👍 Vio\{>>#1 Ana, at this point: Pausa.<<} la "
+        + "\{~~casa~>choza~~}\{>>#2 Eva suggests this<<}.\n"
+        + `{>>#3 Ana, on the whole story: Muy breve.<<}{>>↳ Luis: No.<<}{>>↳↳ Ana: Sí.<<}`
+  })
+}
+
+test "the report never replaces a reader's JSON file, and then no copy is saved" with scenarios {
+  with_tool(() => {
+    from_ana = `{"writer": "Ana", "marks": [{"quote": "Vio", "comment": "¿Quién?"}]}`
+    from_luis = "Vio la \{~~casa~>torre~~}.\n"
+    write_file("ana.json", from_ana)
+    expect merge_files("Vio la casa.\n", [("Luis.md", from_luis)], "-o copia.md -r ana.json")
+      == refusal(2, "writing ana.json would overwrite a reader's marks on this story")
+    expect read_file("copia.md") is none and read_file("ana.json") == from_ana
+    expect read_file("cuento.txt") == "Vio la casa.\n" and read_file("Luis.md") == from_luis
+  })
+}
+
+test "two changes both stand even if accepting both would put a CR before an LF" with scenarios {
+  with_tool(() => {
+    ran = merge_files("Llovía.\rY se fue.\r", [
+      ("ana.json", `{"writer": "Ana", "marks": [{"quote": "Y ", "replace": ""}]}`),
+      ("luis.json", `{"writer": "Luis", "marks": [{"start": 10, "end": 10, "replace": "\n"}]}`),
+    ])
+    expect ran.exit_code == 0 and ran.stderr.contains("0 demoted")
+    expect ran.stdout
+      == "Llovía.\r\{--Y --}\{>>#1 Ana suggests this<<}\{++\n++}\{>>#2 Luis suggests this<<}se fue.\r"
+  })
+}
