@@ -2,7 +2,8 @@
 import unicode
 import ./alignment { Alignment, Difference }
 import ./critic { Fault, Token }
-import ./marks { Mark, Placed, Problems, Writer, are_in }
+import ./marks { Mark, Problems, Writer, are_in }
+import ./placing { Placed }
 import ./report { one_line }
 import ./rows { Note }
 import ./span { Span }
@@ -49,7 +50,7 @@ fn marks_in(story: Story, file_name: Str, writer: Writer, marked: Str) -> List<M
     }
   }
 
-  marks.flatten(placed)
+  placing.flatten(placed)
 }
 
 spec fn is_kept(placed: Placed, note: Note, writer: Writer) -> Bool {
@@ -94,7 +95,7 @@ fn place_all(
     } else {
       selection = aligned.select(story, note.start, note.end, is_change: note.form is :change(_))
       replacement: Text? = if note.form is :change(typed) { typed } else { none }
-      placed.push(marks.on_selection(story, general, selection, replacement))
+      placed.push(placing.on_selection(story, general, selection, replacement))
     }
   }
 

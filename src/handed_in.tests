@@ -5,6 +5,7 @@ import random
 import unicode
 import ./copies
 import ./helpers { texts_of }
+import ./json_marks
 import ./manuscript
 import ./marks { Mark, Problems }
 import ./merge
@@ -181,7 +182,7 @@ fn try_workshop(seed: Int) {
     reader.mark_the_story()
     file = "\{\"writer\":\"{writer}\",\"marks\":[{reader.written.join(",")}]}"
     from_copies.append(copies.read(story, "f", writer, reader.marked))
-    from_json.append(marks.read(story, "f", file))
+    from_json.append(json_marks.read(story, "f", file))
   }
 
   expect from_copies == from_json
@@ -273,7 +274,7 @@ test "in JSON, each line break that's typed or left in the story is still one of
       for end in edges[index..] {
         for typed in texts_of(["a", "\n", "\r"], 3) {
           fields = "\"start\":{start},\"end\":{end},\"replace\":{json.quote(typed)}"
-          found = marks.read(story, "f", `{"writer":"Ana","marks":[{` + fields + "}]}")
+          found = json_marks.read(story, "f", `{"writer":"Ana","marks":[{` + fields + "}]}")
           expect reading(accepted_alone(story, found))
             == reading(text[..start]) + reading(typed) + reading(text[end..])
         }

@@ -5,6 +5,7 @@ import io
 import system
 import ./copies
 import ./critic
+import ./json_marks
 import ./manuscript
 import ./marks { Mark }
 import ./merge
@@ -68,7 +69,7 @@ fn read_marks(story: Story, files: [cli.File]) -> List<Mark> {
 }
 
 fn marks_in(story: Story, file_name: Str, contents: Str) -> List<Mark> {
-  reader = copies.reader_of(file_name) else return marks.read(story, file_name, contents)
+  reader = copies.reader_of(file_name) else return json_marks.read(story, file_name, contents)
   copies.read(story, file_name, reader, contents)
 }
 

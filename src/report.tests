@@ -1,4 +1,5 @@
 import ./helpers { comment, suggestion }
+import ./json_marks
 import ./marks { Mark }
 
 fn reported(text: Str, marks: [Mark]) -> Text {
@@ -94,7 +95,7 @@ test "every mark of a long workshop is listed, with the number of its own confli
 }
 
 fn reported_from_json(text: Str, written: Str) -> Text {
-  reported(text, marks.read(Story(text), "f", "\{\"writer\":\"Ana\",\"marks\":[{written}]}"))
+  reported(text, json_marks.read(Story(text), "f", "\{\"writer\":\"Ana\",\"marks\":[{written}]}"))
 }
 
 test "a trimmed suggestion is listed with what was marked, and with what's left" {

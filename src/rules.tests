@@ -3,8 +3,8 @@
 import json
 import random
 import unicode
+import ./json_marks
 import ./manuscript
-import ./marks
 import ./merge
 import ./report
 import ./story { Story }
@@ -448,7 +448,7 @@ fn expect_rules(text: Str, wishes: [Wish]) {
   edges = edges_of(text)
   story = Story(text)
   file = `{"marks":[` + wishes.map(as_json).join(",") + "]}"
-  merged = merge.merge(story, marks.read(story, "f", file))
+  merged = merge.merge(story, json_marks.read(story, "f", file))
   (rejected, spots) = parse(manuscript.write(story, merged), edges)
   expect rejected == text
   expect spots.all(spot => edges.has(spot.start) and edges.has(spot.end))

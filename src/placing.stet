@@ -1,0 +1,132 @@
+// Places a reader's mark in the story, once either kind of file has said what they selected.
+import unicode
+import ./line_breaks
+import ./marks { Mark, Writer }
+import ./span { Span }
+import ./story { Selection, Story }
+import ./trimming
+
+// What becomes of one mark in a reader's file. A suggestion that's trimmed leaves its comment on
+// all that was marked, so then there are two.
+pub data Placed {
+  mark: Mark,               // This has the comment and the replies.
+  split_off: Mark? = none,  // This is the suggestion, if it has left its comment.
+}
+
+pub spec fn Placed.is_in(self, story: Story) -> Bool {
+  @mark.is_in(story) and (@split_off else @mark).is_in(story)
+}
+
+// It has one suggestion, or none if it shouldn't, and all of it is by this writer.
+pub spec fn Placed.is_by(self, writer: Writer?, has_suggestion: Bool) -> Bool {
+  @mark.writer == writer
+    and if @split_off is some(left) {
+      has_suggestion
+        and left.kind is :suggestion(_)
+        and left.writer == writer
+        and @mark.kind is :comment
+    } else {
+      (@mark.kind is :suggestion(_)) == has_suggestion
+    }
+}
+
+pub fn flatten(take placed: List<Placed>) -> List<Mark> {
+  claim result.size == (old placed).size + (old placed).count(each => each.split_off is not none)
+  claim every each in old placed {
+    result.has(each.mark) and result.has(each.split_off else each.mark)
+  }
+
+  claim every mark in result {
+    any each in old placed { mark == each.mark or mark == each.split_off }
+  }
+
+  var marks = List<Mark>()
+  for each in take placed {
+    if take each.split_off is some(suggestion) { marks.push(suggestion) }
+    marks.push(take each.mark)
+  }
+
+  marks
+}
+
+// Moves a comment on the whole story to what its reader selected. With a replacement for that, it
+// becomes a suggestion, on just the words that it changes.
+pub fn on_selection(
+  story: Story,
+  general: Mark,
+  selection: Selection,
+  replacement: Text?,
+) -> Placed {
+  claim result.is_by(general.writer, has_suggestion: replacement is not none)
+    and result.mark.comment == general.comment
+    and result.mark.replies == general.replies
+  claim result.mark.kind is not :general_comment
+  claim if general.trimmed_from is none and selection.span.end <= story.letter_count() {
+    result.is_in(story)
+  }
+
+  // A comment is on all that its reader marked.
+  claim general.comment.is_empty() or result.mark.span.holds(selection.span)
+
+  comment = Mark {
+    ..general,
+    kind: :comment,
+    span: selection.span,
+    split_a_letter: selection.splits_a_letter(),
+  }
+
+  typed = replacement else return Placed { mark: comment }
+  asked = line_breaks.keep_apart(story, selection.span, selection.before + typed + selection.after)
+  suggestion = trim(story, suggest(story, comment, asked))
+  if suggestion.trimmed_from is none or general.comment.is_empty() {
+    return Placed { mark: suggestion }
+  }
+
+  Placed { mark: comment, split_off: Mark { ..suggestion, comment: "", replies: [] } }
+}
+
+fn trim(story: Story, mark: Mark) -> Mark {
+  claim result.trimmed_from == if result.span == mark.span { mark.trimmed_from } else { mark.span }
+  claim if mark.kind is :suggestion(asked) {
+    result.kind is :suggestion(left)
+      and trimming.loses_only_shared_ends(story, mark.span, Story(asked), result.span, left)
+  }
+
+  :suggestion(typed) = mark.kind else return mark
+  (span, replacement) = trimming.trim(story, mark.span, typed)
+  if span == mark.span { return mark }
+  Mark { ..mark, kind: :suggestion(replacement), span, trimmed_from: mark.span }
+}
+
+// A loose accent after the passage would land on the replacement, and one at the start of the
+// replacement would land on the letter before it. The suggestion takes in what it would change so.
+fn suggest(story: Story, mark: Mark, typed: Str) -> Mark {
+  // However it's widened, it makes just the change that was typed.
+  claim result.span.holds(mark.span)
+  claim result.kind is :suggestion(text)
+    and story.rewritten(result.span, text) == story.rewritten(mark.span, typed)
+
+  before = Span { start: max(mark.span.start - 1, 0), end: mark.span.start }
+  after = Span { start: mark.span.end, end: min(mark.span.end + 1, story.letter_count()) }
+  var span = mark.span, replacement = "{typed}"
+  if share_a_letter("{story.passage(before)}{replacement}", story.passage(after)) {
+    span = span.hull(after)
+    replacement.add(story.passage(after))
+  }
+
+  if share_a_letter(story.passage(before), replacement) {
+    span = span.hull(before)
+    replacement.insert(0, story.passage(before))
+  }
+
+  Mark {
+    ..mark,
+    kind: :suggestion(replacement),
+    span,
+    split_a_letter: mark.split_a_letter or span != mark.span,
+  }
+}
+
+fn share_a_letter(left: Str, right: Str) -> Bool {
+  unicode.grapheme_start("{left}{right}", left.size) != left.size
+}
