@@ -3,7 +3,7 @@ import unicode
 import ./alignment { Alignment, Difference }
 import ./critic { Fault, Token }
 import ./marks { Mark, Problems, Writer, are_in }
-import ./placing { Placed }
+import ./placing { Placed, Remark }
 import ./report { one_line }
 import ./rows { Note }
 import ./span { Span }
@@ -75,27 +75,24 @@ fn place_all(
     result.size == notes.size and every i, note in notes { is_kept(result[i], note, writer) }
   }
 
-  end = story.letter_count()
   last_line_end = end_of_last_line(story)
   var placed = List<Placed>()
   for index, note in notes {
     invariant placed.size == index and every each in placed { each.is_in(story) }
 
-    general = Mark {
+    remark = Remark {
       source: "{file_name}, mark {index + 1}",
       writer,
-      kind: :general_comment,
-      span: Span { start: end, end },
       comment: note.comment,
       replies: note.thread.nested(),
     }
 
     if note.form is :loose and aligned.is_past(story, note.start, last_line_end) {
-      placed.push(Placed { mark: general })
+      placed.push(placing.on_whole_story(story, remark))
     } else {
       selection = aligned.select(story, note.start, note.end, is_change: note.form is :change(_))
       replacement: Text? = if note.form is :change(typed) { typed } else { none }
-      placed.push(placing.on_selection(story, general, selection, replacement))
+      placed.push(placing.on_selection(story, remark, selection, replacement))
     }
   }
 

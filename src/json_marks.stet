@@ -1,8 +1,7 @@
 // Reads a JSON file of readers' marks, and finds the passage that each one names.
 import json { Json }
 import ./marks { Mark, Problems, Reply, Writer, are_in }
-import ./placing { Placed }
-import ./span { Span }
+import ./placing { Placed, Remark }
 import ./story { Selection, Story, standard_spelling }
 
 type Quote = Text where not it.is_empty(), "can't be empty"
@@ -95,26 +94,17 @@ fn anchor(
   source: Str,
 ) -> Placed {
   writer = written.writer else file_writer else fail problem(`it has no "writer"`)
-  end = story.letter_count()
-  general = Mark {
-    source,
-    writer,
-    kind: :general_comment,
-    span: Span { start: end, end },
-    comment: written.comment,
-    replies: written.replies,
-  }
-
+  remark = Remark { source, writer, comment: written.comment, replies: written.replies }
   selection = select(story, edit places, written) else {
     if written.replace is not none {
       fail problem(`"replace" needs a "quote", or "start" and "end"`)
     }
 
     if written.comment.is_empty() { fail problem(`it has no passage and no "comment"`) }
-    return Placed { mark: general }
+    return placing.on_whole_story(story, remark)
   }
 
-  placing.on_selection(story, general, selection, written.replace)
+  placing.on_selection(story, remark, selection, written.replace)
 }
 
 // Returns none if the mark names no passage.

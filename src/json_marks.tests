@@ -1,3 +1,5 @@
+import ./span { Span }
+
 // The "é" is two code points, at 6 and 7.
 fn read_one(fields: Str) -> Mark {
   read(Story("el cafe\u{301} y el mate"), "f", `{"writer":"Ana","marks":[{` + fields + "}]}")[0]

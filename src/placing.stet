@@ -1,10 +1,17 @@
 // Places a reader's mark in the story, once either kind of file has said what they selected.
 import unicode
 import ./line_breaks
-import ./marks { Mark, Writer }
+import ./marks { Kind, Mark, Reply, Writer }
 import ./span { Span }
 import ./story { Selection, Story }
 import ./trimming
+
+// Who made a mark and what they said, wherever it's to go.
+pub data Remark { source: Text, writer: Writer, comment: Text, replies: List<Reply> }
+
+fn Remark.mark(self, kind: Kind, span: Span) -> Mark {
+  Mark { source: @source, writer: @writer, kind, span, comment: @comment, replies: @replies }
+}
 
 // What becomes of one mark in a reader's file. A suggestion that's trimmed leaves its comment on
 // all that was marked, so then there are two.
@@ -49,36 +56,33 @@ pub fn flatten(take placed: List<Placed>) -> List<Mark> {
   marks
 }
 
-// Moves a comment on the whole story to what its reader selected. With a replacement for that, it
-// becomes a suggestion, on just the words that it changes.
+pub fn on_whole_story(story: Story, remark: Remark) -> Placed {
+  end = story.letter_count()
+  Placed { mark: remark.mark(:general_comment, Span { start: end, end }) }
+}
+
+// With a replacement, the mark is a suggestion, on just the words that it changes.
 pub fn on_selection(
   story: Story,
-  general: Mark,
+  remark: Remark,
   selection: Selection,
   replacement: Text?,
 ) -> Placed {
-  claim result.is_by(general.writer, has_suggestion: replacement is not none)
-    and result.mark.comment == general.comment
-    and result.mark.replies == general.replies
+  claim result.is_by(remark.writer, has_suggestion: replacement is not none)
+    and result.mark.comment == remark.comment
+    and result.mark.replies == remark.replies
   claim result.mark.kind is not :general_comment
-  claim if general.trimmed_from is none and selection.span.end <= story.letter_count() {
-    result.is_in(story)
-  }
+  claim if selection.span.end <= story.letter_count() { result.is_in(story) }
 
   // A comment is on all that its reader marked.
-  claim general.comment.is_empty() or result.mark.span.holds(selection.span)
+  claim remark.comment.is_empty() or result.mark.span.holds(selection.span)
 
-  comment = Mark {
-    ..general,
-    kind: :comment,
-    span: selection.span,
-    split_a_letter: selection.splits_a_letter(),
-  }
-
+  var comment = remark.mark(:comment, selection.span)
+  comment.split_a_letter = selection.splits_a_letter()
   typed = replacement else return Placed { mark: comment }
   asked = line_breaks.keep_apart(story, selection.span, selection.before + typed + selection.after)
   suggestion = trim(story, suggest(story, comment, asked))
-  if suggestion.trimmed_from is none or general.comment.is_empty() {
+  if suggestion.trimmed_from is none or remark.comment.is_empty() {
     return Placed { mark: suggestion }
   }
 
