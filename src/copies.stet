@@ -54,9 +54,11 @@ fn marks_in(story: Story, file_name: Str, writer: Writer, marked: Str) -> List<M
 }
 
 spec fn is_kept(placed: Placed, note: Note, writer: Writer) -> Bool {
-  placed.is_by(writer, has_suggestion: note.form is :change(_))
-    and placed.mark.comment == note.comment
-    and (if placed.mark.kind is :general_comment { note.form is :loose })
+  mark = placed.with_thread()
+  placed.is_by(writer)
+    and placed.has_kinds_for(is_suggestion: note.form is :change(_))
+    and mark.comment == note.comment
+    and (if mark.kind is :general_comment { note.form is :loose })
 }
 
 fn place_all(

@@ -34,10 +34,12 @@ type Problem { message: Text }
 fn problem(message: Str) -> Problem { Problem { message } }
 
 spec fn is_kept(placed: Placed, written: WrittenMark, file_writer: Writer?) -> Bool {
-  placed.is_by(written.writer else file_writer, has_suggestion: written.replace is not none)
-    and placed.mark.comment == written.comment
-    and placed.mark.replies == written.replies
-    and (placed.mark.kind is :general_comment) == (written.quote is none and written.start is none)
+  mark = placed.with_thread()
+  placed.is_by(written.writer else file_writer)
+    and placed.has_kinds_for(is_suggestion: written.replace is not none)
+    and mark.comment == written.comment
+    and mark.replies == written.replies
+    and (mark.kind is :general_comment) == (written.quote is none and written.start is none)
 }
 
 // Returns all of the file's marks, or fails. It never leaves one out.

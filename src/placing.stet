@@ -1,7 +1,7 @@
 // Places a reader's mark in the story, once either kind of file has said what they selected.
 import unicode
 import ./line_breaks
-import ./marks { Kind, Mark, Reply, Writer }
+import ./marks { Kind, Mark, Reply, Writer, are_in }
 import ./span { Span }
 import ./story { Selection, Story }
 import ./trimming
@@ -13,52 +13,14 @@ fn Remark.mark(self, kind: Kind, span: Span) -> Mark {
   Mark { source: @source, writer: @writer, kind, span, comment: @comment, replies: @replies }
 }
 
-// What becomes of one mark in a reader's file. A suggestion that's trimmed leaves its comment on
-// all that was marked, so then there are two.
-pub data Placed {
-  mark: Mark,               // This has the comment and the replies.
-  split_off: Mark? = none,  // This is the suggestion, if it has left its comment.
-}
-
-pub spec fn Placed.is_in(self, story: Story) -> Bool {
-  @mark.is_in(story) and (@split_off else @mark).is_in(story)
-}
-
-// It has one suggestion, or none if it shouldn't, and all of it is by this writer.
-pub spec fn Placed.is_by(self, writer: Writer?, has_suggestion: Bool) -> Bool {
-  @mark.writer == writer
-    and if @split_off is some(left) {
-      has_suggestion
-        and left.kind is :suggestion(_)
-        and left.writer == writer
-        and @mark.kind is :comment
-    } else {
-      (@mark.kind is :suggestion(_)) == has_suggestion
-    }
-}
-
-pub fn flatten(take placed: List<Placed>) -> List<Mark> {
-  claim result.size == (old placed).size + (old placed).count(each => each.split_off is not none)
-  claim every each in old placed {
-    result.has(each.mark) and result.has(each.split_off else each.mark)
-  }
-
-  claim every mark in result {
-    any each in old placed { mark == each.mark or mark == each.split_off }
-  }
-
-  var marks = List<Mark>()
-  for each in take placed {
-    if take each.split_off is some(suggestion) { marks.push(suggestion) }
-    marks.push(take each.mark)
-  }
-
-  marks
-}
+// What becomes of one mark in a reader's file.
+pub type Placed =
+  | whole(Mark)
+  | parted(comment: Mark, suggestion: Mark)  // It was trimmed, and its comment stayed as marked.
 
 pub fn on_whole_story(story: Story, remark: Remark) -> Placed {
   end = story.letter_count()
-  Placed { mark: remark.mark(:general_comment, Span { start: end, end }) }
+  :whole(remark.mark(:general_comment, Span { start: end, end }))
 }
 
 // With a replacement, the mark is a suggestion, on just the words that it changes.
@@ -68,25 +30,23 @@ pub fn on_selection(
   selection: Selection,
   replacement: Text?,
 ) -> Placed {
-  claim result.is_by(remark.writer, has_suggestion: replacement is not none)
-    and result.mark.comment == remark.comment
-    and result.mark.replies == remark.replies
-  claim result.mark.kind is not :general_comment
+  claim result.is_by(remark.writer), result.has_kinds_for(is_suggestion: replacement is not none)
+  claim result.with_thread().comment == remark.comment
+    and result.with_thread().replies == remark.replies
+  claim result.with_thread().kind is not :general_comment
   claim if selection.span.end <= story.letter_count() { result.is_in(story) }
 
   // A comment is on all that its reader marked.
-  claim remark.comment.is_empty() or result.mark.span.holds(selection.span)
+  claim remark.comment.is_empty() or result.with_thread().span.holds(selection.span)
 
   var comment = remark.mark(:comment, selection.span)
   comment.split_a_letter = selection.splits_a_letter()
-  typed = replacement else return Placed { mark: comment }
+  typed = replacement else return :whole(comment)
   asked = line_breaks.keep_apart(story, selection.span, selection.before + typed + selection.after)
   suggestion = trim(story, suggest(story, comment, asked))
-  if suggestion.trimmed_from is none or remark.comment.is_empty() {
-    return Placed { mark: suggestion }
-  }
+  if suggestion.trimmed_from is none or remark.comment.is_empty() { return :whole(suggestion) }
 
-  Placed { mark: comment, split_off: Mark { ..suggestion, comment: "", replies: [] } }
+  :parted(comment, Mark { ..suggestion, comment: "", replies: [] })
 }
 
 fn trim(story: Story, mark: Mark) -> Mark {
@@ -133,4 +93,53 @@ fn suggest(story: Story, mark: Mark, typed: Str) -> Mark {
 
 fn share_a_letter(left: Str, right: Str) -> Bool {
   unicode.grapheme_start("{left}{right}", left.size) != left.size
+}
+
+pub fn flatten(take placed: List<Placed>) -> List<Mark> {
+  claim result == (old placed).flat_map(each => each.marks())
+
+  var marks = List<Mark>()
+  for each in take placed {
+    match take each {
+      :whole(mark) => marks.push(mark)
+      :parted(comment, suggestion) => {
+        marks.push(suggestion)
+        marks.push(comment)
+      }
+    }
+  }
+
+  marks
+}
+
+// The rest is what the claims above mean, and those of the modules that read the files.
+
+spec fn Placed.marks(self) -> [Mark] {
+  match self {
+    :whole(mark) => [mark]
+    :parted(comment, suggestion) => [suggestion, comment]
+  }
+}
+
+// The one of its marks that has the reader's comment and its replies.
+pub spec fn Placed.with_thread(self) -> Mark {
+  match self {
+    :whole(mark) => mark
+    :parted(comment, _) => comment
+  }
+}
+
+pub spec fn Placed.is_in(self, story: Story) -> Bool { are_in(story, @marks()) }
+
+pub spec fn Placed.is_by(self, writer: Writer?) -> Bool {
+  every mark in @marks() { mark.writer == writer }
+}
+
+// A reader's suggestion gives exactly one suggestion, and any other mark gives none.
+pub spec fn Placed.has_kinds_for(self, is_suggestion: Bool) -> Bool {
+  match self {
+    :whole(mark) => (mark.kind is :suggestion(_)) == is_suggestion
+    :parted(comment, suggestion) =>
+      is_suggestion and comment.kind is :comment and suggestion.kind is :suggestion(_)
+  }
 }
