@@ -28,12 +28,13 @@ pub fn read(story: Story, file_name: Str, reader: Str, marked: Str) -> List<Mark
   writer = Writer.of(reader)
     else fail Problems { lines: ["{file_name}: the file's name leaves a blank writer"] }
 
-  marks_in(story, file_name, writer, marked) catch e {
+  read_tags(story, file_name, writer, marked) catch e {
     fail Problems { lines: ["{file_name}, line {critic.line_at(marked, e.at)}: {e.message}"] }
   }
 }
 
-fn marks_in(story: Story, file_name: Str, writer: Writer, marked: Str) -> List<Mark> {
+// Fails with the copy's first fault, which `read` then puts in words for its reader.
+fn read_tags(story: Story, file_name: Str, writer: Writer, marked: Str) -> List<Mark> {
   tokens = critic.scan(marked)
   notes = rows.gather(tokens)
   rejected = tokens.map(token => token.original).join("")

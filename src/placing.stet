@@ -43,13 +43,13 @@ pub fn on_selection(
   comment.split_a_letter = selection.splits_a_letter()
   typed = replacement else return :whole(comment)
   asked = line_breaks.keep_apart(story, selection.span, selection.before + typed + selection.after)
-  suggestion = trim(story, suggest(story, comment, asked))
+  suggestion = trim_suggestion(story, suggest(story, comment, asked))
   if suggestion.trimmed_from is none or remark.comment.is_empty() { return :whole(suggestion) }
 
   :parted(comment, Mark { ..suggestion, comment: "", replies: [] })
 }
 
-fn trim(story: Story, mark: Mark) -> Mark {
+fn trim_suggestion(story: Story, mark: Mark) -> Mark {
   claim result.trimmed_from == if result.span == mark.span { mark.trimmed_from } else { mark.span }
   claim if mark.kind is :suggestion(asked) {
     result.kind is :suggestion(left)
