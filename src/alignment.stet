@@ -1,5 +1,6 @@
 // Lines up a reader's text with the story, letter by letter, since an editor may have respelled it.
 import unicode
+import ./line_breaks { has_only_line_breaks }
 import ./span { Span }
 import ./story { Selection, Story, are_alike, byte_order_mark, read_alike }
 
@@ -40,8 +41,6 @@ pub fn align(story: Story, text: Str) -> Alignment {
   if not has_only_line_breaks(text[end.byte..]) or not has_only_line_breaks(unmatched) { fail end }
   alignment
 }
-
-fn has_only_line_breaks(text: Str) -> Bool { text.bytes.all(byte => byte is '\n' | '\r') }
 
 fn Alignment.end(self) -> Difference {
   Difference { byte: @edges[@edges.size - 1], letter: @edges.size - 1 }

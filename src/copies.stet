@@ -2,12 +2,13 @@
 import unicode
 import ./alignment { Alignment, Difference }
 import ./critic { Fault, Token }
+import ./line_breaks { is_line_break, line_after }
 import ./marks { Mark, Problems, Writer, are_in }
 import ./placing { Placed, Remark }
 import ./report { one_line }
 import ./rows { Note }
 import ./span { Span }
-import ./story { Story, byte_order_mark, is_line_break }
+import ./story { Story, byte_order_mark }
 
 // A difference is shown with the whole words that fit in this much on each side of it.
 const context_bytes = 40
@@ -29,7 +30,7 @@ pub fn read(story: Story, file_name: Str, reader: Str, marked: Str) -> List<Mark
     else fail Problems { lines: ["{file_name}: the file's name leaves a blank writer"] }
 
   read_tags(story, file_name, writer, marked) catch e {
-    fail Problems { lines: ["{file_name}, line {critic.line_at(marked, e.at)}: {e.message}"] }
+    fail Problems { lines: ["{file_name}, line {line_after(marked[..e.at])}: {e.message}"] }
   }
 }
 

@@ -4,6 +4,7 @@
 // that each look like none, which any editor puts back together unchanged.
 part proofs/critic
 
+import ./line_breaks { line_after, line_after_by_lf }
 import ./markup { closer_of, followed_by, is_braced, is_sign_at, opens, reads_as, resolved }
 
 pub table Tag  | opener: Str | closer: Str {
@@ -203,7 +204,7 @@ pub fn reject_all(marked: Str) -> Text {
 }
 
 fn malformed(before: Str, tag: Tag, missing: Str) -> Malformed {
-  Malformed { line: before.count("\n") + 1, opener: tag.opener, missing }
+  Malformed { line: line_after_by_lf(before), opener: tag.opener, missing }
 }
 
 // A tag, or all of the text between two tags.
@@ -263,7 +264,7 @@ fn token_at(marked: Str, start: Size) -> (Token, Size) {
   nested = if tag is :comment { inside.find_bytes(tag.opener) } else { find_opener(inside) }
   if nested is some(inner) {
     opener = inside[inner..inner + tag.opener.size]
-    line = line_at(marked, at + inner)
+    line = line_after(marked[..at + inner])
     fail Fault { at, message: "{tag.opener} isn't closed before {opener} opens on line {line}" }
   }
 
@@ -286,10 +287,4 @@ fn find_opener(text: [u8]) -> Size? {
   }
 
   none
-}
-
-// Returns the line that a byte is on. A line ends with an LF, a CR LF or a CR.
-pub fn line_at(marked: Str, at: Size) -> Int {
-  before = marked[..at]
-  1 + before.count("\n") + before.count("\r") - before.count("\r\n")
 }

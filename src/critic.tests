@@ -16,6 +16,7 @@ test "text that looks like markup can't open or close a mark" {
 test "rejecting keeps only the author's text" {
   expect reject_all(`{a} {==b==}{>>c<<}{++d++}{--e--}{~~f~>g~~} --}`) == `{a} bef --}`
   expect reject_all("a\n\{--b") fails Malformed { line: 2, opener: `{--`, missing: "--}" }
+  expect reject_all("a\r\{--b") fails Malformed { line: 1, opener: `{--`, missing: "--}" }
   expect reject_all(`{~~b~~}`) fails Malformed { line: 1, opener: `{~~`, missing: "~>" }
 }
 

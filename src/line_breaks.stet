@@ -1,27 +1,26 @@
-// Keeps two line breaks from becoming one, as a CR and an LF do when they meet.
-import ./span { Span }
-import ./story { Story }
+// What a line break is: an LF, a CR LF or a lone CR.
+//
+// Some steps don't treat a lone CR as they do the other two, and each says so where it's defined:
+// `line_after_by_lf` below, and all that compares texts by `story.standard_spelling`.
 
-pub fn fuse(left: Str, right: Str) -> Bool { left.ends_with("\r") and right.starts_with("\n") }
+pub const line_break_bytes = ascii_set("\r\n")
 
-// Returns the replacement, respelled if it would fuse with a line break beside its passage.
-pub fn keep_apart(story: Story, span: Span, replacement: Str) -> Text {
-  before = story.passage(Span { start: 0, end: span.start })
-  after = story.passage(Span { start: span.end, end: story.letter_count() })
+pub fn is_line_break(letter: Str) -> Bool { letter is "\n" | "\r\n" | "\r" }
 
-  // A deletion would bring two of the story's own together, so the CR gets an LF to itself.
-  if replacement.is_empty() and fuse(before, after) { return "\n" }
-  if not fuse(before, replacement) and not fuse(replacement, after) { return replacement }
-
-  // Between a CR and an LF, the spelling of one may fuse with the other. CR LF fuses with neither.
-  as_story = respell(replacement, if fuse(before, replacement) { "\r" } else { "\n" })
-  if fuse(before, as_story) or fuse(as_story, after) {
-    respell(replacement, "\r\n")
-  } else {
-    as_story
-  }
+pub fn has_only_line_breaks(text: Str) -> Bool {
+  text.bytes.all(byte => line_break_bytes.has(byte))
 }
 
-fn respell(text: Str, line_end: Str) -> Text {
-  text.replace("\r\n", "\n").replace("\r", "\n").replace("\n", line_end)
+// Returns the text with this spelling for each of its line breaks.
+pub fn respell(text: Str, spelling: Str) -> Text {
+  text.replace("\r\n", "\n").replace("\r", "\n").replace("\n", spelling)
 }
+
+// Returns the number of the line on which the text ends. `merge` names a copy's fault by this.
+pub fn line_after(text: Str) -> Int {
+  lone_crs = text.count("\r") - text.count("\r\n")
+  line_after_by_lf(text) + lone_crs
+}
+
+// The same, but a lone CR doesn't end a line. `reject` names a broken tag by this.
+pub fn line_after_by_lf(text: Str) -> Int { 1 + text.count("\n") }

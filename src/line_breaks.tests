@@ -1,20 +1,9 @@
-import ./helpers { span }
-
-// Replaces the second of the story's letters.
-fn respelled(text: Str, typed: Str) -> Text { keep_apart(Story(text), span(1, 2), typed) }
-
-test "if one line break would fuse, all are spelled as the story spells that one" {
-  expect respelled("\rab", "\nx\r\ny\r") == "\rx\ry\r"
-  expect respelled("ab\n", "\nx\r\ny\r") == "\nx\ny\n"
+test "each of the three line breaks is respelled as one" {
+  expect respell("a\nb\r\nc\r\r\nd", "¶") == "a¶b¶c¶¶d"
 }
 
-test "elsewhere they stay as typed" {
-  expect respelled(each("abc", "\na\r", "\r\na\r\n"), "\nx\r\ny\r") == "\nx\r\ny\r"
-  expect respelled("\ra\n", "\r\nx\ry\n") == "\r\nx\ry\n"
-}
-
-test "between a CR and an LF, they fuse with neither" {
-  expect respelled("\ra\n", each("\n", "\r")) == "\r\n"
-  expect respelled("\ra\n", "\nx") == "\rx"
-  expect respelled("\ra\n", "") == "\n"
+test "the two ways of counting lines differ only over a lone CR" {
+  text = "a{each("\n", "\r\n")}b"
+  expect line_after(text) == 2 and line_after_by_lf(text) == 2
+  expect line_after("a\rb") == 2 and line_after_by_lf("a\rb") == 1
 }

@@ -1,6 +1,6 @@
 // Places a reader's mark in the story, once either kind of file has said what they selected.
 import unicode
-import ./line_breaks
+import ./fusing
 import ./marks { Kind, Mark, Reply, Writer, are_in }
 import ./span { Span }
 import ./story { Selection, Story }
@@ -42,7 +42,7 @@ pub fn on_selection(
   var comment = remark.mark(:comment, selection.span)
   comment.split_a_letter = selection.splits_a_letter()
   typed = replacement else return :whole(comment)
-  asked = line_breaks.keep_apart(story, selection.span, selection.before + typed + selection.after)
+  asked = fusing.keep_apart(story, selection.span, selection.before + typed + selection.after)
   suggestion = trim_suggestion(story, suggest(story, comment, asked))
   if suggestion.trimmed_from is none or remark.comment.is_empty() { return :whole(suggestion) }
 

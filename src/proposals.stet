@@ -2,9 +2,10 @@
 part proofs/proposals
 
 import ./conflicts { Footprint }
+import ./line_breaks { line_break_bytes }
 import ./marks { Mark, are_in }
 import ./span { Span }
-import ./story { Story, line_break_bytes, standard_spelling }
+import ./story { Story, standard_spelling }
 import ./wishes { carries_out, changes_something, what_counts, wish }
 
 // One way to rewrite a passage, and the indexes of the marks that suggest it.
@@ -15,6 +16,7 @@ pub data Proposal { span: Span, replacement: Text, marks: List<Size>, footprint:
 // they don't count. Two rewrites are identical exactly when their effects are equal.
 data Effect { at: Size, inserted: List<u8>, from: Size, to: Size }
 
+// A lone CR that's retyped as an LF is a change here, though trimming takes the two to be alike.
 pub fn changes_nothing(story: Story, span: Span, replacement: Str) -> Bool {
   claim result == (story.reading(span, replacement) == story.standard)
 

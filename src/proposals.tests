@@ -36,6 +36,11 @@ test "comments, and suggestions that change nothing, propose nothing" {
   expect collect(Story("ab"), [comment("Ana", 0, 1), suggestion("Ana", 0, 1, "a")]).is_empty()
 }
 
+test "a lone CR that's retyped as an LF is a change, but a CR LF isn't" {
+  expect not changes_nothing(Story("a\rb"), span(0, 3), "a\nb")
+  expect changes_nothing(Story("a\r\nb"), span(0, 3), "a\nb")
+}
+
 test "line breaks at the very end don't count, and the first mark's are kept" {
   expect joined("a\n", (2, 2, "b\r\n\r"), (1, 1, "\nb")) == [(span(1, 2), "\nb\n", [1, 0])]
   expect joined("a\nb\n", (1, 3, ""), (2, 3, "")) == [(span(1, 3), "", [0, 1])]

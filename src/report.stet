@@ -2,6 +2,7 @@
 import printf
 import unicode
 import ./critic
+import ./line_breaks
 import ./manuscript { alternative }
 import ./merge { Entry, Merged }
 import ./span { Span }
@@ -201,6 +202,5 @@ fn short_text(text: Str) -> Text {
 
 // Readers' text mustn't add lines to the report, or control the terminal that shows it.
 pub fn one_line(text: Str) -> Text {
-  unbroken = text.replace("\r\n", "¶").replace("\n", "¶").replace("\r", "¶")
-  printf.replace_control_chars(unbroken.replace("\t", " "))
+  printf.replace_control_chars(line_breaks.respell(text, "¶").replace("\t", " "))
 }

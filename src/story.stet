@@ -1,10 +1,10 @@
 // The author's text, as a row of letters. A letter is what a person sees as one character, such as
 // an "e" with its accent, a flag or a CR LF.
 import unicode
+import ./line_breaks { is_line_break }
 import ./span { Span }
 
 pub const byte_order_mark = "\u{feff}"
-pub const line_break_bytes = ascii_set("\r\n")
 
 pub type Story {
   pub readonly text: Text,
@@ -39,7 +39,7 @@ spec fn are_in_order(edges: [Edge]) -> Bool {
 }
 
 // Keyboards spell "é" with one code point or two, and end a line with LF or CR LF. This gives one
-// spelling to texts that read the same.
+// spelling to texts that read the same. A lone CR stays as it is, so here it isn't an LF.
 pub fn standard_spelling(text: Str) -> Text {
   claim result == spelled(text)
 
@@ -51,9 +51,7 @@ pub spec fn spelled(text: [u8]) -> [u8] {
   unicode.nfc_spec(text.replace("\r\n", "\n"))
 }
 
-pub fn is_line_break(letter: Str) -> Bool { letter is "\n" | "\r\n" | "\r" }
-
-// Compares two letters, however their accents and line ends are encoded.
+// Compares two letters, however their accents and line ends are encoded. Here a lone CR is an LF.
 pub fn read_alike(ours: Str, theirs: Str) -> Bool {
   claim result == are_alike(ours, theirs)
 

@@ -1,5 +1,6 @@
 // Trims a suggestion to the words that it changes.
-import ./line_breaks { fuse }
+import ./fusing { fuse }
+import ./line_breaks { line_break_bytes }
 import ./span { Span }
 import ./story { Story, are_alike, read_alike }
 
@@ -24,8 +25,11 @@ fn all_of(text: Story) -> Span { Span { start: 0, end: text.letter_count() } }
 
 fn shared_ends(story: Story, span: Span, typed: Story) -> Cut {
   head = shared_head(story, span, typed)
-  changes_nothing = head == span.size() and head == typed.letter_count()
-  if changes_nothing { return Cut { head: 0, tail: 0 } }
+
+  // This is true of a lone CR that's retyped as an LF, though `proposals.changes_nothing` isn't.
+  // So such a suggestion isn't trimmed, and then counts as a change.
+  shares_every_letter = head == span.size() and head == typed.letter_count()
+  if shares_every_letter { return Cut { head: 0, tail: 0 } }
   Cut { head, tail: shared_tail(story, span, typed, head) }
 }
 
@@ -78,7 +82,7 @@ fn is_word_edge(text: Story, span: Span, at: Size) -> Bool {
   is_gap(before) or is_gap(after)
 }
 
-fn is_gap(byte: u8) -> Bool { byte is ' ' | '\t' | '\r' | '\n' }
+fn is_gap(byte: u8) -> Bool { byte is ' ' | '\t' or line_break_bytes.has(byte) }
 
 // What's dropped keeps the story's line ends, which may not be the reader's. If that would put a CR
 // before an LF, two line breaks would read as one, so the suggestion keeps the reader's own.

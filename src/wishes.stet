@@ -1,8 +1,9 @@
 // What a reader's suggestion asks for. These terms are only for claims, and say it without any of
 // the code that joins or settles suggestions.
+import ./line_breaks { line_break_bytes }
 import ./marks { Mark }
 import ./span { Span }
-import ./story { Story, line_break_bytes }
+import ./story { Story }
 
 // Line breaks at the very end don't count, unless they're all that differs from the story.
 pub spec fn what_counts(story: Story, reading: [u8]) -> [u8] {
