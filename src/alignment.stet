@@ -52,51 +52,61 @@ pub fn Alignment.is_past(self, story: Story, byte: Size, place: Size) -> Bool {
 }
 
 // Selects in the story what these bytes select in the text.
-pub fn Alignment.select(
-  self,
-  story: Story,
-  start: Size,
-  end: Size,
-  is_change: Bool = false,
-) -> Selection {
+pub fn Alignment.select(self, story: Story, start: Size, end: Size) -> Selection {
   require start <= end
   claim fails == (end > @edges[@edges.size - 1])
   claim if succeeds and @fits(story) { result.span.end <= story.letter_count() }
-
-  // It has each letter that was marked whole, and none that was left untouched.
-  claim if succeeds {
-    every i in 0..@edges.size - 1 {
-      (if start <= @edges[i] < @edges[i + 1] <= end { result.span.start <= i < result.span.end })
-        and (if @edges[i + 1] <= start { i < result.span.start })
-        and (if end <= @edges[i] < @edges[i + 1] { result.span.end <= i })
-    }
-  }
+  claim if succeeds { @has_marked_letters(result.span, start, end) }
 
   if end > @end().byte { fail @end() }
-  first = @point(story, start, is_change)
-  last = @point(story, end, is_change)
+  between(@point(story, start), @point(story, end))
+}
+
+// The same, but a change inside a CR LF makes a line break of each half, so it needs both even if
+// the story has a lone CR there. This is the first of the three steps that src/fusing.stet lists.
+pub fn Alignment.select_for_change(self, story: Story, start: Size, end: Size) -> Selection {
+  require start <= end
+  claim fails == (end > @edges[@edges.size - 1])
+  claim if succeeds and @fits(story) { result.span.end <= story.letter_count() }
+  claim if succeeds { @has_marked_letters(result.span, start, end) }
+
+  if end > @end().byte { fail @end() }
+  first = @halves_of_cr_lf(start) else @point(story, start)
+  last = @halves_of_cr_lf(end) else @point(story, end)
+  between(first, last)
+}
+
+fn between(first: Selection, last: Selection) -> Selection {
   Selection { span: first.span.hull(last.span), before: first.before, after: last.after }
 }
 
-fn Alignment.point(self, story: Story, byte: Size, is_change: Bool = false) -> Selection {
-  at = max(byte, @edges[0])  // A tag before a byte-order mark is at the start of the story.
-  letter = @edges.partition_point(edge => edge <= at) - 1
-  if @edges[letter] == at {
+fn Alignment.point(self, story: Story, byte: Size) -> Selection {
+  letter = @letter_at(byte)
+  if byte <= @edges[letter] {
     return Selection { span: Span { start: letter, end: letter } }
   }
 
-  typed = (@text[@edges[letter]..at], @text[at..@edges[letter + 1]])
+  typed = (@text[@edges[letter]..byte], @text[byte..@edges[letter + 1]])
   (before, after) = cut_after(story.letter(letter), typed.0) else typed
   span = Span { start: letter, end: letter + 1 }
   if not after.is_empty() { return Selection { span, before, after } }
 
-  // The middle of a CR LF is the end of the story's lone CR. But a change there makes a line break
-  // of each half, so it needs both, unless the LF may just have been added at the very end.
-  if is_change and span.end < @end().letter {
-    return Selection { span, before: typed.0, after: typed.1 }
-  }
-
+  // The middle of a CR LF is the end of the story's lone CR.
   Selection { span: Span { start: span.end, end: span.end } }
+}
+
+// Returns none unless the byte is in the middle of a CR LF. One that's the last letter is left to
+// `point`, as an editor may just have added its LF at the very end.
+fn Alignment.halves_of_cr_lf(self, byte: Size) -> Selection? {
+  letter = @letter_at(byte)
+  if byte <= @edges[letter] or letter + 1 >= @end().letter { return none }
+  if @text[@edges[letter]..@edges[letter + 1]] != "\r\n" { return none }
+  Selection { span: Span { start: letter, end: letter + 1 }, before: "\r", after: "\n" }
+}
+
+fn Alignment.letter_at(self, byte: Size) -> Size {
+  at = max(byte, @edges[0])  // A tag before a byte-order mark is at the start of the story.
+  @edges.partition_point(edge => edge <= at) - 1
 }
 
 // Cuts a letter after the part that reads as `head`. Returns none if its spelling has no such part.
@@ -115,6 +125,15 @@ fn cut_after(letter: Str, head: Str) -> (Str, Str)? {
 // The rest is what the claims above mean.
 
 pub spec fn Alignment.fits(self, story: Story) -> Bool { @edges.size <= story.letter_count() + 1 }
+
+// The span has each letter that was marked whole, and none that was left untouched.
+spec fn Alignment.has_marked_letters(self, span: Span, start: Size, end: Size) -> Bool {
+  every i in 0..@edges.size - 1 {
+    (if start <= @edges[i] < @edges[i + 1] <= end { span.start <= i < span.end })
+      and (if @edges[i + 1] <= start { i < span.start })
+      and (if end <= @edges[i] < @edges[i + 1] { span.end <= i })
+  }
+}
 
 // The two have the same letters, and after those only line breaks.
 spec fn Alignment.matches(self, story: Story, text: [u8]) -> Bool {

@@ -52,5 +52,13 @@ test "a letter that's cut keeps the story's spelling, if that can be cut there" 
   }
 }
 
+test "only a change keeps both halves of a CR LF that's a lone CR in the story" {
+  story = Story("a\rb")
+  aligned = align(story, "a\r\nb")
+  expect aligned.select(story, 2, 2) == Selection { span: span(2, 2) }
+  expect aligned.select_for_change(story, 2, 2)
+    == Selection { span: span(1, 2), before: "\r", after: "\n" }
+}
+
 expect selected("a\r", "a\r[]\n") == Selection { span: span(2, 2) }
 expect selected("", "[]\n") == Selection { span: span(0, 0) }

@@ -93,10 +93,12 @@ fn place_all(
 
     if note.form is :loose and aligned.is_past(story, note.start, last_line_end) {
       placed.push(placing.on_whole_story(story, remark))
+    } else if note.form is :change(typed) {
+      selection = aligned.select_for_change(story, note.start, note.end)
+      placed.push(placing.on_selection(story, remark, selection, typed))
     } else {
-      selection = aligned.select(story, note.start, note.end, is_change: note.form is :change(_))
-      replacement: Text? = if note.form is :change(typed) { typed } else { none }
-      placed.push(placing.on_selection(story, remark, selection, replacement))
+      selection = aligned.select(story, note.start, note.end)
+      placed.push(placing.on_selection(story, remark, selection, none))
     }
   }
 

@@ -1,5 +1,5 @@
 // Trims a suggestion to the words that it changes.
-import ./fusing { fuse }
+import ./fusing { fuses_at_end, fuses_at_start }
 import ./line_breaks { line_break_bytes }
 import ./span { Span }
 import ./story { Story, are_alike, read_alike }
@@ -13,7 +13,7 @@ pub fn trim(story: Story, span: Span, replacement: Str) -> (Span, Text) {
   claim loses_only_shared_ends(story, span, Story(replacement), result.0, result.1)
 
   typed = Story(replacement)
-  cut = keep_line_breaks_apart(story, span, typed, shared_ends(story, span, typed))
+  cut = give_back_line_breaks(story, span, typed, shared_ends(story, span, typed))
   (cut.rest_of(span), typed.passage(cut.rest_of(all_of(typed))))
 }
 
@@ -85,17 +85,16 @@ fn is_word_edge(text: Story, span: Span, at: Size) -> Bool {
 fn is_gap(byte: u8) -> Bool { byte is ' ' | '\t' or line_break_bytes.has(byte) }
 
 // What's dropped keeps the story's line ends, which may not be the reader's. If that would put a CR
-// before an LF, two line breaks would read as one, so the suggestion keeps the reader's own.
-fn keep_line_breaks_apart(story: Story, span: Span, typed: Story, shared: Cut) -> Cut {
+// before an LF, two line breaks would read as one, so the suggestion keeps the reader's own. This
+// is the last of the three steps that src/fusing.stet lists.
+fn give_back_line_breaks(story: Story, span: Span, typed: Story, shared: Cut) -> Cut {
   var cut = shared
   loop {
     rest = cut.rest_of(span)
-    before = story.passage(Span { start: 0, end: rest.start })
-    middle = typed.passage(cut.rest_of(all_of(typed)))
-    after = story.passage(Span { start: rest.end, end: story.letter_count() })
-    if cut.head > 0 and fuse(before, if middle.is_empty() { after } else { middle }) {
+    replacement = typed.passage(cut.rest_of(all_of(typed)))
+    if cut.head > 0 and fuses_at_start(story, rest, replacement) {
       cut.head -= 1
-    } else if cut.tail > 0 and fuse(if middle.is_empty() { before } else { middle }, after) {
+    } else if cut.tail > 0 and fuses_at_end(story, rest, replacement) {
       cut.tail -= 1
     } else {
       return cut
