@@ -35,20 +35,13 @@ table Stream | title: Str {
 // Where an output goes. Saving replaces a file, and printing adds to what's in the stream.
 type Target = saved(cli.File) | printed(Stream)
 
+// A file that can't be read or looked at fails with an `io.Error`, which `main` takes as unusable.
 type Failure = bad_input(lines: List<Text>) | unusable_file(Text) | write_failed(Text)
 
 // Nothing else can change a file.
 claim never uses files except [files.read, io.save_or_print]
 claim never uses io.save_or_print except [save_or_print]
 claim never uses save_or_print except [run_merge, run_reject]
-
-fn read_text(file: cli.File) -> Text {
-  io.read_text(file.path()) catch e { fail Failure.unusable_file(e.unquoted()) }
-}
-
-fn stat_of(path: Path) -> system.Stat? {
-  io.stat(path) catch e { fail Failure.unusable_file(e.unquoted()) }
-}
 
 // The files are read in the order of their names, so the command line's order favors nobody.
 fn read_marks(story: Story, files: [cli.File]) -> List<Mark> {
@@ -57,7 +50,7 @@ fn read_marks(story: Story, files: [cli.File]) -> List<Mark> {
   check_named_once(files)
   var all_marks = List<Mark>(), problems = List<Text>()
   for file in files.sorted_by(each => each.text()) {
-    contents = read_text(file)
+    contents = io.read_text(file.path())
     all_marks.append(marks_in(story, file.text(), contents) catch e {
       problems.extend(e.lines)
       continue
@@ -77,7 +70,7 @@ fn marks_in(story: Story, file_name: Str, contents: Str) -> List<Mark> {
 fn check_named_once(files: [cli.File]) {
   var names = Map<(Int, Int), Text>()
   for file in files {
-    stat = stat_of(file.path()) else continue  // Reading it will say that it's missing.
+    stat = io.stat(file.path()) else continue  // Reading it will say that it's missing.
     if names.get((stat.device, stat.inode)) is some(name) {
       alias = if name == file.text() { "" } else { ", the second time as {file.text()}" }
       fail Failure.unusable_file("{name} is named twice{alias}")
@@ -125,11 +118,9 @@ fn check_apart(target: Target, others: [cli.File]) {
     }
   }
 
-  if target is :printed(_) and stat_of(target.path())?.kind != :file { return }
+  if target is :printed(_) and io.stat(target.path())?.kind != :file { return }
   for other in others {
-    is_same = io.is_same_file(target.path(), other.path()) catch e {
-      fail Failure.unusable_file(e.unquoted())
-    }
+    is_same = io.is_same_file(target.path(), other.path())
 
     // If a path can't be followed, reading or saving it will say why.
     will_be_same = name_one_new_file(target.path(), other.path()) catch _ { false }
@@ -149,8 +140,7 @@ fn name_one_new_file(a: Path, b: Path) -> Bool {
 // A reader's file may have been left out of the inputs, as by `-o *.md`.
 fn check_unmarked(story: Story, target: Target) {
   :saved(file) = target else return
-  is_marked = has_marks(story, file) catch e { fail Failure.unusable_file(e.unquoted()) }
-  if is_marked {
+  if has_marks(story, file) {
     fail Failure.unusable_file(
       "writing {file.text()} would overwrite a reader's marks on this story"
     )
@@ -224,7 +214,7 @@ fn run_merge(story_file: cli.File, mark_files: [cli.File], outputs: Outputs) {
   check_apart(copy_target, inputs + report_target.replaced_files())
   check_apart(report_target, inputs + copy_target.replaced_files())
 
-  story = Story(read_text(story_file))
+  story = Story(io.read_text(story_file.path()))
   check_unmarked(story, copy_target)
   check_unmarked(story, report_target)
 
@@ -248,7 +238,7 @@ fn run_reject(file: cli.File) {
   claim before save_or_print(target, _) { target is :printed(_) }
 
   check_apart(:printed(:stdout), [file])
-  annotated = read_text(file)
+  annotated = io.read_text(file.path())
   text = critic.reject_all(annotated) catch e { fail Failure.bad_input(["{file.text()}, {e}"]) }
   save_or_print(:printed(:stdout), text)
 }
@@ -267,11 +257,12 @@ fn complain(exit_code: u8, lines: [Text]) -> u8 {
 
 fn main() -> u8 {
   command = cli.read<Command>("onecopy") catch e { return cli.report(e) }
-  run(command) catch failure {
-    return match failure {
-      :bad_input(lines) => complain(1, lines)
-      :unusable_file(message) => complain(2, [message])
-      :write_failed(message) => complain(3, [message])
+  run(command) catch e {
+    return match e {
+      Failure(:bad_input(lines)) => complain(1, lines)
+      Failure(:unusable_file(message)) => complain(2, [message])
+      io.Error(error) => complain(2, [error.unquoted()])
+      Failure(:write_failed(message)) => complain(3, [message])
     }
   }
 
