@@ -3,9 +3,8 @@ import cli
 import file_details
 import io
 import system
-import ./copies
 import ./critic
-import ./json_marks
+import ./formats { Format }
 import ./manuscript
 import ./marks { Mark }
 import ./merge
@@ -51,7 +50,8 @@ fn read_marks(story: Story, files: [cli.File]) -> List<Mark> {
   var all_marks = List<Mark>(), problems = List<Text>()
   for file in files.sorted_by(each => each.text()) {
     contents = io.read_text(file.path())
-    all_marks.append(marks_in(story, file.text(), contents) catch e {
+    format = Format.of(file.text())
+    all_marks.append(format.read(story, file.text(), contents) catch e {
       problems.extend(e.lines)
       continue
     })
@@ -59,11 +59,6 @@ fn read_marks(story: Story, files: [cli.File]) -> List<Mark> {
 
   if not problems.is_empty() { fail Failure.bad_input(problems) }
   all_marks
-}
-
-fn marks_in(story: Story, file_name: Str, contents: Str) -> List<Mark> {
-  reader = copies.reader_of(file_name) else return json_marks.read(story, file_name, contents)
-  copies.read(story, file_name, reader, contents)
 }
 
 // A file is known by its device and inode, which are the same by any path or link.
@@ -153,13 +148,16 @@ fn has_marks(story: Story, file: cli.File) -> Bool {
     return false
   }
 
-  // A file's name says how it's read, but a link of any name can lead to either kind.
-  is_link = file_details.metadata(file.path(), follow: false)?.kind == :link
-  names: List<Str> = if is_link { ["reader.md", "reader.json"] } else { [file.text()] }
-  names.any(name => {
-    found = marks_in(story, name, contents) catch _ { return false }
+  possible_formats(file).any(format => {
+    found = format.read(story, file.text(), contents) catch _ { return false }
     not found.is_empty()
   })
+}
+
+// A file's name says how it's read, but a link of any name can lead to either kind, by any reader.
+fn possible_formats(file: cli.File) -> List<Format> {
+  is_link = file_details.metadata(file.path(), follow: false)?.kind == :link
+  if is_link { [:marked_copy(reader: "anyone"), :json] } else { [Format.of(file.text())] }
 }
 
 fn save_or_print(target: Target, text: Str) {
