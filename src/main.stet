@@ -1,4 +1,6 @@
-// The command, `onecopy`. Only this module touches files.
+// The command, `onecopy`. Only this module, with its two parts, touches files.
+part guards, targets
+
 import cli
 import file_details
 import io
@@ -25,14 +27,6 @@ data Outputs {
 
 Command is cli.Cli
 Outputs is cli.Cli { out as "-o --out FILE", report as "-r --report FILE" }
-
-table Stream | title: Str {
-  stdout     | "standard output"
-  stderr     | "standard error"
-}
-
-// Where an output goes. Saving replaces a file, and printing adds to what's in the stream.
-type Target = saved(cli.File) | printed(Stream)
 
 // A file that can't be read or looked at fails with an `io.Error`, which `main` takes as unusable.
 type Failure = bad_input(lines: List<Text>) | unusable_file(Text) | write_failed(Text)
@@ -75,111 +69,6 @@ fn check_named_once(files: [cli.File]) {
   }
 }
 
-fn Target.of(option: cli.File?, usual: Stream) -> Target {
-  file = option else return :printed(usual)
-  match file.text() {
-    "/dev/stdout" | "/dev/fd/1" => :printed(:stdout)
-    "/dev/stderr" | "/dev/fd/2" => :printed(:stderr)
-    else => :saved(file)
-  }
-}
-
-fn Target.path(self) -> Path {
-  match self {
-    :saved(file) => file.path()
-    :printed(:stdout) => "/dev/stdout"
-    :printed(:stderr) => "/dev/stderr"
-  }
-}
-
-fn Target.title(self) -> Str {
-  match self {
-    :saved(file) => file.text()
-    :printed(stream) => stream.title
-  }
-}
-
-fn Target.replaced_files(self) -> List<cli.File> {
-  if self is :saved(file) { [file] } else { [] }
-}
-
-// A stream counts if the shell sent it to a file, but one terminal can serve for input and output.
-fn check_apart(target: Target, others: [cli.File]) {
-  claim if succeeds and target is :saved(file) {
-    every other in others {
-      any io.is_same_file(a, b) returned false {
-        identical(a, file.path()) and identical(b, other.path())
-      }
-    }
-  }
-
-  if target is :printed(_) and io.stat(target.path())?.kind != :file { return }
-  for other in others {
-    is_same = io.is_same_file(target.path(), other.path())
-
-    // If a path can't be followed, reading or saving it will say why.
-    will_be_same = name_one_new_file(target.path(), other.path()) catch _ { false }
-    if is_same or will_be_same or (target is :saved(file) and file.text() == other.text()) {
-      fail Failure.unusable_file("writing {target.title()} would overwrite {other.text()}")
-    }
-  }
-}
-
-// Two names for a file that doesn't exist yet each lie within the other.
-fn name_one_new_file(a: Path, b: Path) -> Bool {
-  if io.stat(a) is not none or io.stat(b) is not none { return false }
-  (first, second) = (file_details.resolve_link(a), file_details.resolve_link(b))
-  io.is_within(first, second) and io.is_within(second, first)
-}
-
-// A reader's file may have been left out of the inputs, as by `-o *.md`.
-fn check_unmarked(story: Story, target: Target) {
-  :saved(file) = target else return
-  if has_marks(story, file) {
-    fail Failure.unusable_file(
-      "writing {file.text()} would overwrite a reader's marks on this story"
-    )
-  }
-}
-
-fn has_marks(story: Story, file: cli.File) -> Bool {
-  if io.stat(file.path())?.kind != :file { return false }
-  contents = io.read_text(file.path()) catch io.Error { reason: :not_utf8 | :denied, .. } {
-    return false
-  }
-
-  possible_formats(file).any(format => {
-    found = format.read(story, file.text(), contents) catch _ { return false }
-    not found.is_empty()
-  })
-}
-
-// A file's name says how it's read, but a link of any name can lead to either kind, by any reader.
-fn possible_formats(file: cli.File) -> List<Format> {
-  is_link = file_details.metadata(file.path(), follow: false)?.kind == :link
-  if is_link { [:marked_copy(reader: "anyone"), :json] } else { [Format.of(file.text())] }
-}
-
-fn save_or_print(target: Target, text: Str) {
-  claim before io.save_or_print(path, _) {
-    if target is :saved(file) { identical(path, file.path()) } else { path is none }
-  }
-
-  claim if succeeds and target is :printed(:stderr) { Stderr.write returned :done }
-  claim if succeeds and target is not :printed(:stderr) { io.save_or_print returned _ }
-
-  if target is :printed(:stderr) {
-    if Stderr.write(text) is :failed(reason) {
-      fail Failure.write_failed("standard error: {reason}")
-    }
-
-    return
-  }
-
-  out: Path? = if target is :saved(file) { file.path() } else { none }
-  io.save_or_print(out, add => add(text)) catch e { fail Failure.write_failed(e.unquoted()) }
-}
-
 fn run_merge(story_file: cli.File, mark_files: [cli.File], outputs: Outputs) {
   // Nothing is written until its target has been found to be none of the inputs.
   claim before save_or_print(target, _) {
@@ -206,30 +95,12 @@ fn run_merge(story_file: cli.File, mark_files: [cli.File], outputs: Outputs) {
     }
   }
 
-  inputs: List<cli.File> = [story_file] + mark_files
-  copy_target = Target.of(outputs.out, :stdout)
-  report_target = Target.of(outputs.report, :stderr)
-  check_apart(copy_target, inputs + report_target.replaced_files())
-  check_apart(report_target, inputs + copy_target.replaced_files())
-
+  check_outputs_apart(outputs, [story_file] + mark_files)
   story = Story(io.read_text(story_file.path()))
-  check_unmarked(story, copy_target)
-  check_unmarked(story, report_target)
+  check_outputs_unmarked(outputs, story)
 
   merged = merge.merge(story, read_marks(story, mark_files))
-  annotated = manuscript.write(story, merged)
-  summary = report.write(story, merged)
-
-  // The report is saved first, so that there's never a new copy without one.
-  if outputs.report is not none {
-    save_or_print(report_target, summary)
-
-    // On a disk that ignores case, "out" and "OUT" only match once the file exists.
-    check_apart(copy_target, report_target.replaced_files())
-  }
-
-  save_or_print(copy_target, annotated)
-  if outputs.report is none { save_or_print(report_target, summary) }
+  write_outputs(outputs, manuscript.write(story, merged), report.write(story, merged))
 }
 
 fn run_reject(file: cli.File) {

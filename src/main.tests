@@ -78,6 +78,13 @@ test "the copy never replaces its report" with scenarios {
   })
 }
 
+test "one name for both outputs is refused even if its path can't be followed" with scenarios {
+  with_tool(() => {
+    expect run_command("merge story ana -o story/x -r story/x")
+      == refusal(2, "writing story/x would overwrite story/x")
+  })
+}
+
 test "a wrong command line is refused" with scenarios {
   with_tool(() => {
     ran = run_command(each("merge story", "merge story ana --copy x", "reject"))
