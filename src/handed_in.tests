@@ -4,7 +4,7 @@ import json
 import random
 import unicode
 import ./copies
-import ./helpers { texts_of }
+import ./helpers { offsets_of, pick, reading, texts_of }
 import ./json_marks
 import ./manuscript
 import ./marks { Mark, Problems }
@@ -39,15 +39,6 @@ const remarks: List<Text> = [
   `{++a++}`,
   "<",
 ]
-
-fn pick(edit rng: random.Rng, choices: [Text]) -> Text { choices[rng.below(choices.size)] }
-
-fn reading(text: Str) -> Text { unicode.nfc(text.replace("\r\n", "\n").replace("\r", "\n")) }
-
-// Returns where each code point starts, and then where the text ends.
-fn offsets_of(text: Str) -> List<Int> {
-  unicode.char_indices(text).map(((at, _)) => Int(at)) + [text.size]
-}
 
 // It has a line of text, so that there's a last one.
 fn draw_story(edit rng: random.Rng) -> Text {
@@ -172,6 +163,12 @@ fn Reader.mark_the_story(edit self) {
   }
 }
 
+fn accepted_alone(story: Story, found: [Mark]) -> Text {
+  [Mark { kind: :suggestion(replacement), span, .. }] = found else panic("it's one suggestion")
+  each_letter = unicode.graphemes(story.text).list()
+  each_letter[..span.start].join("") + replacement + each_letter[span.end..].join("")
+}
+
 fn try_workshop(seed: Int) {
   var rng = random.new(seed), from_copies = List<Mark>(), from_json = List<Mark>()
   text = draw_story(edit rng)
@@ -194,7 +191,7 @@ test "the same marks give the same copy, from marked copies or from JSON" {
   for seed in 0..1500 { try_workshop(seed) }
 }
 
-test "and so do any others" (seed: u32) { try_workshop(seed) }
+test "the same marks give the same copy both ways, for any seed" (seed: u32) { try_workshop(seed) }
 
 // JSON can't name such a place if the story spells the letter with one code point.
 test "a change anywhere in a respelled copy does to the story what it did to the copy" {
@@ -207,11 +204,8 @@ test "a change anywhere in a respelled copy does to the story what it did to the
     (start, end) = (offsets[first], offsets[first + rng.below(offsets.size - first)])
     typed = pick(edit rng, typed_texts)
     marked = "{text[..start]}\{~~{text[start..end]}~>{typed}~~}{text[end..]}"
-    [Mark { kind: :suggestion(replacement), span, trimmed_from, .. }] =
-      copies.read(story, "f", "Ana", marked) else panic("it's one suggestion")
-
-    each_letter = unicode.graphemes(story.text).list()
-    accepted = each_letter[..span.start].join("") + replacement + each_letter[span.end..].join("")
+    found = copies.read(story, "f", "Ana", marked)
+    accepted = accepted_alone(story, found)
     expect reading(accepted) == reading("{text[..start]}{typed}{text[end..]}")
 
     // A line end that's trimmed away stays as the story encodes it, and half of one is respelled if
@@ -219,7 +213,7 @@ test "a change anywhere in a respelled copy does to the story what it did to the
     var head = text[..start].replace("\r\n", "\n")
     if typed.is_empty() and text[end..].starts_with("\r\n") { head = head.replace("\r", "\n") }
     wanted = head + typed + text[end..].replace("\r\n", "\n")
-    if trimmed_from is none { expect unicode.nfc(accepted) == unicode.nfc(wanted) }
+    if found[0].trimmed_from is none { expect unicode.nfc(accepted) == unicode.nfc(wanted) }
   }
 }
 
@@ -241,12 +235,6 @@ test "an untracked edit is refused, unless the copy still reads as the story" {
       expect copies.read(Story(text), "f", "Ana", marked) fails Problems { .. }
     }
   }
-}
-
-fn accepted_alone(story: Story, found: [Mark]) -> Text {
-  [Mark { kind: :suggestion(replacement), span, .. }] = found else panic("it's one suggestion")
-  each_letter = unicode.graphemes(story.text).list()
-  each_letter[..span.start].join("") + replacement + each_letter[span.end..].join("")
 }
 
 test "a change leaves the story with the lines of its reader's copy, however each spells them" {

@@ -3,6 +3,7 @@
 import json
 import random
 import unicode
+import ./helpers { edges_of, offsets_of, pick, reading, standard }
 import ./json_marks
 import ./manuscript
 import ./merge
@@ -42,25 +43,11 @@ data Wish { writer: Text, place: Place, replacement: Text?, note: Text, thread: 
 // A highlight, a change or a point in the copy, in bytes of the story, and the comments after it.
 data Spot { start: Int, end: Int, replacement: Text? = none, comments: List<Text> = [] }
 
-fn pick(edit rng: random.Rng, choices: [Text]) -> Text { choices[rng.below(choices.size)] }
-
 // Returns a few signs if the workshop has them.
 fn scribble(edit rng: random.Rng, has_signs: Bool) -> Text {
   var text = ""
   for _ in 0..if has_signs { rng.below(3) } else { 0 } { text.add(pick(edit rng, signs)) }
   text
-}
-
-fn standard(text: Str) -> Text { unicode.nfc(text.replace("\r\n", "\n")) }
-
-// In trimming, a lone CR reads as an LF too.
-fn reading(text: Str) -> Text { standard(text).replace("\r", "\n") }
-
-// Returns where each letter starts, and then where the text ends.
-fn edges_of(text: Str) -> List<Int> {
-  var edges: List<Int> = [0]
-  for letter in unicode.graphemes(text) { edges.push(edges[edges.size - 1] + letter.size) }
-  edges
 }
 
 // Returns each stretch between two of the offsets that passes the test, in order.
@@ -85,7 +72,7 @@ fn has_parts_of(quote: Str, text: Str, start: Int, end: Int) -> Bool {
 
 // The length is in code points, and is cut short where the story ends.
 fn draw_place(edit rng: random.Rng, text: Str, length: Int? = none) -> Place {
-  offsets = unicode.char_indices(text).map(((at, _)) => Int(at)) + [text.size]
+  offsets = offsets_of(text)
   first = rng.below(offsets.size)
   last = min(first + (length else rng.below(min(offsets.size - first, 5))), offsets.size - 1)
   selected = text[offsets[first]..offsets[last]]

@@ -1,5 +1,4 @@
-import unicode
-import ./helpers { span, texts_of }
+import ./helpers { reading, span, texts_of }
 
 // Trims a suggestion on all of the text, and shows what's left in brackets.
 fn trimmed(text: Str, typed: Str) -> Text {
@@ -63,8 +62,8 @@ test "a line break is only kept if what's left in the end needs it" {
 }
 
 // Returns the words and gaps, each in one spelling.
-fn reading(text: Str) -> List<Text> {
-  var spaced = unicode.nfc(text.replace("\r\n", "\n").replace("\r", "\n"))
+fn words_and_gaps(text: Str) -> List<Text> {
+  var spaced = reading(text)
   for gap in [" ", "\n"] { spaced = spaced.replace(gap, "|{gap}|") }
   spaced.split('|').filter(each => not each.is_empty()).map(each => "{each}")
 }
@@ -73,7 +72,7 @@ test "any short suggestion loses just the words and gaps that both sides begin a
   texts = texts_of(["a", "b", " "], 4)
   for text in texts {
     for typed in texts {
-      var ours = reading(text), theirs = reading(typed), head = ""
+      var ours = words_and_gaps(text), theirs = words_and_gaps(typed), head = ""
       while text != typed and ours.first() == theirs.first() {
         head.add(ours.remove(0))
         _ = theirs.remove(0)
@@ -90,7 +89,7 @@ test "what's left reads as the reader asked, and would lose no more if they had 
   for text in texts {
     for typed in texts {
       (before, passage, replacement, after) = parts(text, typed)
-      expect reading(before + replacement + after) == reading(typed)
+      expect words_and_gaps(before + replacement + after) == words_and_gaps(typed)
       left = span(Story(before).letter_count(), Story(before + passage).letter_count())
       expect trim(Story(text), left, replacement) == (left, replacement)
     }
