@@ -2,12 +2,53 @@
 // program, so that a slip there can't change both.
 import unicode
 import ../helpers { edges_of, reading, standard }
-import ./workshops { DrawnMark, Place }
+import ./workshops { DrawnMark, Place, Workshop }
 
 pub const line_ends = ascii_set("\r\n")
 
 // A suggestion that changes something, the letters that it's on and the story that it asks for.
 pub data Rewrite { writer: Text, start: Int, end: Int, outcome: Text }
+
+// What should become of one mark. Its passages are in bytes of the story.
+pub data Expected {
+  drawn: DrawnMark,
+  respelled: DrawnMark,  // This is the same mark, with its line breaks kept apart.
+  selected: (Int, Int),
+  whole: (Int, Int),  // A suggestion that changes something is widened to these letters.
+  left: (Int, Int),   // It's then trimmed to these.
+  rewrite: Rewrite?,
+  change: Rewrite?,  // If it stands, this is the one change for it and all that it's joined with.
+  is_joined: Bool,   // The first of a group isn't.
+}
+
+pub fn Expected.is_trimmed(self) -> Bool { @left != @whole }
+
+// A trimmed suggestion's comment is a mark of its own, and takes the replies with it.
+pub fn Expected.is_parted(self) -> Bool { @is_trimmed() and not @drawn.note.is_empty() }
+
+pub fn Expected.is_demoted(self) -> Bool { @drawn.replacement is not none and @change is none }
+
+pub fn predict(workshop: Workshop) -> List<Expected> {
+  text = workshop.text
+  groups = groups_of(text, workshop.marks)
+  standing = groups.filter(group => not groups.any(other => are_rivals(group, other)))
+  workshop.marks.map(drawn => {
+    respelled = with_lines_kept(text, drawn)
+    rewrite = rewrite_of(text, respelled)
+    selected = (drawn.place.start, drawn.place.end)
+    group = groups.first_where(members => members.any(each => each.writer == drawn.writer)) else []
+    Expected {
+      drawn,
+      respelled,
+      selected,
+      whole: if rewrite is none { selected } else { whole_letters(text, respelled) },
+      left: if rewrite is some(left) { (left.start, left.end) } else { selected },
+      rewrite,
+      change: if standing.has(group) { covering(group) } else { none },
+      is_joined: group.first() is some(first) and first.writer != drawn.writer,
+    }
+  })
+}
 
 pub fn rewritten(text: Str, start: Int, end: Int, replacement: Str) -> Text {
   standard("{text[..start]}{replacement}{text[end..]}")
@@ -15,7 +56,7 @@ pub fn rewritten(text: Str, start: Int, end: Int, replacement: Str) -> Text {
 
 // If two line breaks would become one, the suggestion is on whole letters, and its own are spelled
 // as the story's that they'd fuse with, or failing that as CR LF. A deletion leaves an LF.
-pub fn with_lines_kept(text: Str, mark: DrawnMark) -> DrawnMark {
+fn with_lines_kept(text: Str, mark: DrawnMark) -> DrawnMark {
   typed = mark.replacement else return mark
   start = edges_of(text).last_where(edge => edge <= mark.place.start) else panic("0 is an edge")
   end = edges_of(text).first_where(edge => edge >= mark.place.end) else panic("the end is an edge")
@@ -53,10 +94,10 @@ fn outcome_of(text: Str, mark: DrawnMark) -> Text? {
 }
 
 // Returns the fewest letters around a suggestion that are whole both before and after it's made.
-pub fn whole_letters(text: Str, mark: DrawnMark, edges: [Int]) -> (Int, Int) {
+fn whole_letters(text: Str, mark: DrawnMark) -> (Int, Int) {
   typed = mark.replacement else panic("it's a suggestion")
   accepted = "{text[..mark.place.start]}{typed}{text[mark.place.end..]}"
-  new_edges = edges_of(accepted)
+  (edges, new_edges) = (edges_of(text), edges_of(accepted))
   start = edges.last_where(edge => edge <= mark.place.start and new_edges.has(edge))
   end = edges.first_where(
     edge => edge >= mark.place.end and new_edges.has(edge + accepted.size - text.size)
@@ -90,9 +131,9 @@ fn shared_count(ours: [Text], theirs: [Text]) -> Int {
 }
 
 // Returns what's left of a suggestion once it's trimmed, or none if it changes nothing.
-pub fn rewrite_of(text: Str, mark: DrawnMark) -> Rewrite? {
+fn rewrite_of(text: Str, mark: DrawnMark) -> Rewrite? {
   asked = try outcome_of(text, mark)
-  (from, to) = whole_letters(text, mark, edges_of(text))
+  (from, to) = whole_letters(text, mark)
   ours = words_and_gaps(text[from..to])
   theirs =
     words_and_gaps("{text[from..mark.place.start]}{try mark.replacement}{text[mark.place.end..to]}")
@@ -125,7 +166,7 @@ fn overlap(a: Rewrite, b: Rewrite) -> Bool {
 
 // Returns the rewrites in groups of those that leave the story reading the same, each in the order
 // of their numbers.
-pub fn groups_of(text: Str, marks: [DrawnMark]) -> List<List<Rewrite>> {
+fn groups_of(text: Str, marks: [DrawnMark]) -> List<List<Rewrite>> {
   var groups = Map<Text, List<Rewrite>>()
   for mark in marks {
     rewrite = rewrite_of(text, with_lines_kept(text, mark)) else continue
@@ -136,7 +177,7 @@ pub fn groups_of(text: Str, marks: [DrawnMark]) -> List<List<Rewrite>> {
 }
 
 // Returns the one change that covers the whole group, and does as the first of them asks.
-pub fn covering(group: [Rewrite]) -> Rewrite {
+fn covering(group: [Rewrite]) -> Rewrite {
   var all_of_it = group[0]
   for rewrite in group {
     all_of_it.start = min(all_of_it.start, rewrite.start)
@@ -146,7 +187,7 @@ pub fn covering(group: [Rewrite]) -> Rewrite {
   all_of_it
 }
 
-pub fn are_rivals(ours: [Rewrite], theirs: [Rewrite]) -> Bool {
+fn are_rivals(ours: [Rewrite], theirs: [Rewrite]) -> Bool {
   ours != theirs
     and (overlap(covering(ours), covering(theirs)) or ours.any(a => theirs.any(b => overlap(a, b))))
 }

@@ -10,22 +10,29 @@ pub fn has_sign(text: Str) -> Bool {
   text.contains("~>") or tags.any(tag => text.contains(tag.0) or text.contains(tag.1))
 }
 
-// Returns the text with every suggestion rejected, and what's marked in it.
-pub fn parse(annotated: Str, edges: [Int]) -> (Text, List<Spot>) {
-  var text = "", spots = List<Spot>(), rest = annotated
+pub data ParsedCopy {
+  rejected: Text = "",  // This is the text with every suggestion rejected.
+  spots: List<Spot> = [],
+  tag_edges: List<Int> = [],   // Each tag starts and ends at these bytes of that text.
+  tag_texts: List<Text> = [],  // These are all that's inside the tags.
+}
+
+pub fn parse(annotated: Str) -> ParsedCopy {
+  var parsed = ParsedCopy {}, rest = annotated
   while rest.bytes.decode_char(0) is some((character, size)) {
     (opener, closer) = tags.first_where(tag => rest.starts_with(tag.0)) else {
-      text.push_char(character)
+      parsed.rejected.push_char(character)
       rest = rest[size..]
       continue
     }
 
     (inside, some(after)) = rest[opener.size..].cut_text(closer) else panic("a tag isn't closed")
     rest = after
-    expect edges.has(text.size)
+    start = parsed.rejected.size
+    parsed.tag_edges.push(start)
     if opener == `{>>` {
-      expect not has_sign(inside)
-      if not inside.is_empty() { add_comment(edit spots, text.size, inside) }
+      parsed.tag_texts.push(inside)
+      if not inside.is_empty() { add_comment(edit parsed.spots, start, inside) }
       continue
     }
 
@@ -36,13 +43,14 @@ pub fn parse(annotated: Str, edges: [Int]) -> (Text, List<Spot>) {
       else => inside.cut_text("~>")
     }
 
-    expect not has_sign(original) and not has_sign(replacement else "")
-    add_part(edit spots, Spot { start: text.size, end: text.size + original.size, replacement })
-    text.add(original)
-    expect edges.has(text.size)
+    end = start + original.size
+    add_part(edit parsed.spots, Spot { start, end, replacement })
+    parsed.rejected.add(original)
+    parsed.tag_edges.push(end)
+    parsed.tag_texts += ["{original}", "{replacement else ""}"]
   }
 
-  (text, spots)
+  parsed
 }
 
 // Tags with no comment between them are parts of one highlight or change.
@@ -72,8 +80,21 @@ fn add_comment(edit spots: List<Spot>, at: Int, comment: Str) {
 // One numbered mark in the copy: its first comment, its pieces and what the report says of it.
 pub data Numbered { heading: Text, spots: List<Spot>, said: Text }
 
+pub fn Numbered.start(self) -> Int { @spots[0].start }
+
+pub fn Numbered.end(self) -> Int { @spots[@spots.size - 1].end }
+
+// Returns the passage and the replacement that a demoted suggestion quotes.
+pub fn Numbered.alternative(self) -> (Text, Text) {
+  quoted = @heading.split_text("«").map(part => "{part.cut_text("»").0}")[1..]
+  if @heading.contains("inserting") { return ("", quoted[0]) }
+  if @heading.contains("deleting") { return (quoted[0], "") }
+  (quoted[0], quoted[1])
+}
+
 // A comment comes before a suggestion.
-pub fn marks_by(writer: Str, spots: [Spot], paragraphs: [Text]) -> List<Numbered> {
+pub fn marks_by(writer: Str, spots: [Spot], report: Str) -> List<Numbered> {
+  paragraphs = report.split_text("\n\n").map(each => "{each}")
   comments = spots.flat_map(spot => spot.comments)
   headings = comments.filter(each => each.starts_with("#") and each.contains(writer))
   headings.sorted_by(each => each.contains("suggests")).map(heading => {
