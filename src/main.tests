@@ -137,16 +137,12 @@ test "reject gives back the story" with scenarios {
   })
 }
 
-// Merges a story with a file for each reader, given as their name and the JSON of their marks.
-fn run_workshop(text: Str, readers: [(Str, Str)]) -> CommandResult {
-  write_file("story", text)
-  for (writer, written) in readers {
-    write_file(writer, "\{\"writer\":\"{writer}\",\"marks\":[{written}]}")
-  }
+// A reader's file, as its path and its contents.
+type File = (Text, Text)
 
-  ran = run_command("merge story {readers.map(reader => reader.0).join(" ")}")
-  expect ran.exit_code == 0
-  ran
+// The file is named after its writer.
+fn json_file(writer: Str, written: Str) -> File {
+  (writer, "\{\"writer\":\"{writer}\",\"marks\":[{written}]}")
 }
 
 test "a doubled word is deleted once, whichever of the two each reader deleted" with scenarios {
@@ -154,7 +150,11 @@ test "a doubled word is deleted once, whichever of the two each reader deleted" 
     first = `{"quote":"de ","occurrence":1,"replace":""}`
     second = `{"quote":"de ","occurrence":2,"replace":"","comment":"Repetido.",`
       + `"replies":[{"writer":"Eva","text":"Sí."}]}`
-    ran = run_workshop("Salió de de la casa.\n", [("Ana", first), ("Luis", second)])
+    ran = merge_files("Salió de de la casa.\n", [
+      json_file("Ana", first),
+      json_file("Luis", second),
+    ])
+    expect ran.exit_code == 0
     expect ran.stdout
       == `Salió {~~de de ~>de ~~}{>>#1 Ana suggests this<<}`
         + `{>>#2 Luis suggests this: Repetido.<<}{>>↳ Eva: Sí.<<}`
@@ -173,13 +173,15 @@ test "a doubled word is deleted once, whichever of the two each reader deleted" 
   })
 }
 
-const la_vieja = ("Ana", `{"quote":"la","replace":"la vieja"}`)
-const vieja_casa = ("Luis", `{"quote":"casa","replace":"vieja casa"}`)
+const la_vieja = json_file("Ana", `{"quote":"la","replace":"la vieja"}`)
+const vieja_casa = json_file("Luis", `{"quote":"casa","replace":"vieja casa"}`)
 
 test "a word that's added from either side is added once, beside a comment" with scenarios {
   with_tool(() => {
-    eva = ("Eva", `{"quote":"casa.","comment":"¿Cuál?"}`)
-    expect run_workshop("Vio la casa.\n", [la_vieja, vieja_casa, eva]).stdout
+    eva = json_file("Eva", `{"quote":"casa.","comment":"¿Cuál?"}`)
+    ran = merge_files("Vio la casa.\n", [la_vieja, vieja_casa, eva])
+    expect ran.exit_code == 0
+    expect ran.stdout
       == `Vio la{~~ ~> vieja ~~}{>>#1 Ana suggests this<<}{>>#2 Luis suggests this<<}`
         + `{==casa.==}{>>#3 Eva: ¿Cuál?<<}`
         + "\n"
@@ -188,8 +190,10 @@ test "a word that's added from either side is added once, beside a comment" with
 
 test "a different suggestion between two identical ones demotes all three" with scenarios {
   with_tool(() => {
-    eva = ("Eva", `{"start":6,"end":7,"quote":" ","replace":" otra "}`)
-    expect run_workshop("Vio la casa.\n", [la_vieja, vieja_casa, eva]).stdout
+    eva = json_file("Eva", `{"start":6,"end":7,"quote":" ","replace":" otra "}`)
+    ran = merge_files("Vio la casa.\n", [la_vieja, vieja_casa, eva])
+    expect ran.exit_code == 0
+    expect ran.stdout
       == `Vio la{>>#1 Ana suggests inserting « vieja» (conflict 1)<<} `
         + `{>>#2 Eva suggests inserting «otra » (conflict 1)<<}`
         + `{>>#3 Luis suggests inserting «vieja » (conflict 1)<<}`
@@ -200,7 +204,9 @@ test "a different suggestion between two identical ones demotes all three" with 
 test "one reader's identical suggestions are joined too" with scenarios {
   with_tool(() => {
     both = `{"quote":"no ","occurrence":1,"replace":""},{"quote":"no ","occurrence":3,"replace":""}`
-    expect run_workshop("Dijo no no no y se fue.\n", [("Ana", both)]).stdout
+    ran = merge_files("Dijo no no no y se fue.\n", [json_file("Ana", both)])
+    expect ran.exit_code == 0
+    expect ran.stdout
       == `Dijo {~~no no no ~>no no ~~}{>>#1 Ana suggests this<<}{>>#2 Ana suggests this<<}`
         + "y se fue.\n"
   })
@@ -210,7 +216,9 @@ test "the same correction in two places is two suggestions" with scenarios {
   with_tool(() => {
     first = `{"quote":"mas","occurrence":1,"replace":"más"}`
     second = `{"quote":"mas","occurrence":2,"replace":"más"}`
-    expect run_workshop("Quiso mas y mas.\n", [("Ana", first), ("Luis", second)]).stdout
+    ran = merge_files("Quiso mas y mas.\n", [json_file("Ana", first), json_file("Luis", second)])
+    expect ran.exit_code == 0
+    expect ran.stdout
       == `Quiso {~~mas~>más~~}{>>#1 Ana suggests this<<} y `
         + `{~~mas~>más~~}{>>#2 Luis suggests this<<}`
         + ".\n"
@@ -239,8 +247,7 @@ test "two files with the same contents are both read" with scenarios {
   })
 }
 
-// Merges a story with the readers' files, given as their paths and contents.
-fn merge_files(text: Str, files: [(Str, Str)], options: Str = "") -> CommandResult {
+fn merge_files(text: Str, files: [File], options: Str = "") -> CommandResult {
   write_file("cuento.txt", text)
   for (path, contents) in files { write_file(path, contents) }
   run_command("merge cuento.txt {files.map(file => "'{file.0}'").join(" ")} {options}")
@@ -351,7 +358,7 @@ test "every copy with a broken tag is named" with scenarios {
 
 test "a comment that isn't closed can't swallow an insertion or a reply" with scenarios {
   with_tool(() => {
-    files = [
+    files: List<File> = [
       ("Ana.md", "Llovía.\nPasaba un colectivo vacío\{>>Falta algo\{++ y lento++}\{>>Así.<<}.\n"),
       ("Luis.md", "Llovía.\{>>Duda\n\{>>↳ Eva: Sí.<<}\nPasaba un colectivo vacío.\n"),
     ]
@@ -401,7 +408,10 @@ test "a copy with no writer is named along with a faulty JSON file" with scenari
 
 test "a mark that makes a fix and changes more isn't joined with the fix alone" with scenarios {
   with_tool(() => {
-    files = [("Ana.md", `{~~Salió de ~>Salí ~~}de la`), ("Luis.md", `Salió de {--de --}la`)]
+    files: List<File> = [
+      ("Ana.md", `{~~Salió de ~>Salí ~~}de la`),
+      ("Luis.md", `Salió de {--de --}la`),
+    ]
     expect merge_files("Salió de de la", files).stdout
       == `{~~Salió de~>Salí~~}{>>#1 Ana suggests this<<} {--de --}{>>#2 Luis suggests this<<}la`
   })
@@ -427,7 +437,10 @@ test "what's left may be an insertion, a deletion or a word with its comma" with
     written = `{"quote":"Vio la casa.","replace":"Vio la vieja casa."},`
       + `{"quote":"sentó muy muy cerca.","replace":"sentó muy cerca."},`
       + `{"quote":"Después se fue.","replace":"Después, se fue."}`
-    ran = run_workshop("Vio la casa. Se sentó muy muy cerca. Después se fue.\n", [("Eva", written)])
+    ran = merge_files("Vio la casa. Se sentó muy muy cerca. Después se fue.\n", [
+      json_file("Eva", written),
+    ])
+    expect ran.exit_code == 0
     expect ran.stderr.contains("0 widened, 0 divided, 0 demoted, 0 joined, 3 trimmed\n")
     expect ran.stdout
       == `Vio la {++vieja ++}{>>#1 Eva suggests this<<}casa. `
@@ -473,7 +486,8 @@ test "words that were retyped in another encoding are trimmed" with scenarios {
   with_tool(() => {
     written = `{"quote":"un café.\nDespués se fue de allí.",`
       + `"replace":"un cafe\u0301.\r\nDespue\u0301s se iba de alli\u0301."}`
-    ran = run_workshop("Pidió un café.\nDespués se fue de allí.\n", [("Eva", written)])
+    ran = merge_files("Pidió un café.\nDespués se fue de allí.\n", [json_file("Eva", written)])
+    expect ran.exit_code == 0
     expect ran.stderr.contains("0 widened, 0 divided, 0 demoted, 0 joined, 1 trimmed\n")
     expect ran.stdout
       == "Pidió un café.\nDespués se \{~~fue~>iba~~}\{>>#1 Eva suggests this<<} de allí.\n"
@@ -647,7 +661,7 @@ test "a quote that appears twice is refused, even beside a good mark" with scena
 
 test "the report can be printed on standard output while the copy is saved" with scenarios {
   with_tool(() => {
-    files = [
+    files: List<File> = [
       ("Luis.md", "Llovía.\n\{==Vio la==}\{>>¿Quién?<<} \{~~casa vieja~>choza~~}.\n"),
       ("Ana.md", "Llovía\{~~.\nVio~>. Vio~~} la \{~~casa~>torre~~} vieja.\n"),
     ]
