@@ -21,7 +21,7 @@ test "the story's byte-order mark is never selected" {
   expect selected("\u{feff}a", bracketed) == Selection { span: span(1, 2) }
 }
 
-test "any other difference is found at its first letter" {
+test "a difference that counts is found at its first letter" {
   story = Story("té\nsolo\n")
   expect align(story, "te\nsolo\n") fails Difference { byte: 1, letter: 1 }
   expect align(story, "té\n\nsolo\n") fails Difference { byte: 4, letter: 3 }

@@ -34,7 +34,7 @@ test "a comment below the last line of text is on the whole story" {
   expect read_copy("a\n \n", "a\n\{>>c<<} \n")[0].kind is :general_comment
 }
 
-test "one that's on that line, or on a mark below it, keeps its place" {
+test "a comment on the last line of text, or on a mark below it, keeps its place" {
   for (marked, start, end) in [
     ("a\{>>c<<} \n", 1, 1),
     ("a \{>>c<<}", 2, 2),
@@ -53,7 +53,7 @@ test "a difference is shown in both texts, with its line in the copy" {
     == "line 5: «Uno.¶Dos.¶Cinco.» differs from the story, which has «Uno.¶Dos.¶Tres.» at 3:1"
 }
 
-test "only a few words around it are shown" {
+test "only a few words around a difference are shown" {
   filler = " muchísimas".repeat(9)
   near = "muchísimas muchísimas muchísimas"
   expect complaint("{filler} y{filler}", "{filler} o{filler}")

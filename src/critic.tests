@@ -42,7 +42,7 @@ test "any short run of signs comes back from any mark" {
   }
 }
 
-test "longer runs do too" (scraps: List<Scrap>) {
+test "a longer run of signs comes back from any mark" (scraps: List<Scrap>) {
   expect_to_come_back(scraps.map(scrap => scrap.text).join(""))
 }
 

@@ -71,7 +71,7 @@ test "an insertion between identical suggestions conflicts with them" {
   expect result.spans() == [span(3, 7), span(at, at), span(8, 13)]
 }
 
-test "one at either end of their change is only a neighbor" {
+test "an insertion at either end of a joined change is only a neighbor" {
   at = each(3, 13)
   expect merged_with_joined_pair(suggestion("Eva", at, at, ",")).fates()
     == [:change, :change, :change]

@@ -47,7 +47,7 @@ test "line breaks at the very end don't count, and the first mark's are kept" {
   expect joined("a\n", (2, 2, "b"), (2, 2, "b \n")).size == 2
 }
 
-test "but they do if they're all that changes" {
+test "line breaks at the very end count if they're all that changes" {
   expect joined("a\n", (1, 1, "\n"), (2, 2, "\n")) == [(span(1, 2), "\n\n", [0, 1])]
   expect joined("a\n", (1, 2, ""), (2, 2, "\n")).size == 2
 }

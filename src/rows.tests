@@ -10,7 +10,7 @@ test "changes that touch are one mark, and so are highlights" {
     == [note(:change("xy"), 1, 3), note(:on_passage, 3, 5)]
 }
 
-test "text or a comment between them keeps them apart" {
+test "text or a comment between two tags keeps their marks apart" {
   expect notes_in(`{--a--} {++x++}{>>c<<}{++y++}`)
     == [note(:change(""), 0, 1), note(:change("x"), 2, 2, "c"), note(:change("y"), 2, 2)]
   expect notes_in(`{==a==}{>> <<}{==b==}`)
