@@ -2,6 +2,7 @@
 # Runs the built program on 20 marked copies of a long novel, and on their 20,000 marks as JSON.
 import json, os, random, subprocess, unicodedata
 from pathlib import Path
+from totals import expect_mark_count
 
 
 def merge(*files):
@@ -38,10 +39,7 @@ for reader in readers:
 from_copies = merge(*(f"{reader}.md" for reader in readers))
 from_json = merge(*(f"{reader}.json" for reader in readers))
 assert from_copies.returncode == 0
-
-# Each trimmed suggestion's comment is one more mark.
-totals = from_copies.stderr.decode().splitlines()[0]
-assert totals.startswith(f"{20_000 + int(totals.split()[-2]):,} marks: ")
+expect_mark_count(from_copies.stderr.decode(), handed_in=20_000)
 assert from_copies.stdout == from_json.stdout
 assert from_copies.stderr == from_json.stderr.replace(b".json, mark", b".md, mark")
 

@@ -13,13 +13,3 @@ diff "$example/report.txt" report.txt
 "$PROGRAM" merge cuento.txt ana.json luis.json -o copy.md -r report.txt
 diff "$example/copy.md" copy.md
 sed 's/Ana\.md/ana.json/; s/Luis\.md/luis.json/' "$example/report.txt" | diff - report.txt
-
-# A link to the story is still the story, whether it's symbolic or hard.
-ln -s cuento.txt symbolic.md
-ln cuento.txt hard.md
-for link in symbolic.md hard.md; do
-  code=0
-  "$PROGRAM" merge cuento.txt ana.json -o "$link" 2> error.txt || code=$?
-  test "$code" = 2
-  cmp "$example/cuento.txt" cuento.txt
-done

@@ -1,6 +1,7 @@
 #!/usr/bin/env python3
 # Runs the built program on a long novel with 20,000 marks, and reads its copy as an editor would.
 import json, os, random, re, subprocess
+from totals import expect_mark_count
 
 rng = random.Random(1)
 vocabulary = "el la cafe\u0301 ñandú llovía mate -- {== ~> <<} {++ --} 🇦🇷 che, nada.\r\n".split(" ")
@@ -41,7 +42,5 @@ thread = r"\{>>#\d+ (r\d+)(?:(?!<<\}).)*?: note \1\.(\d+)<<\}\{>>↳ Eva: re \2<
 threads = re.findall(thread, copy, flags=re.S)
 assert sorted(threads) == sorted((reader, str(n)) for reader in readers for n in range(1000))
 
-# Each trimmed suggestion's comment is one more mark.
 with open("report.txt", encoding="utf-8") as file:
-    totals = file.readline()
-assert totals.startswith(f"{20_000 + int(totals.split()[-2]):,} marks: ")
+    expect_mark_count(file.read(), handed_in=20_000)
