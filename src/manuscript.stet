@@ -36,6 +36,9 @@ pub fn write(story: Story, merged: Merged) -> Text {
     invariant manuscript.is_empty()
       or manuscript.ends_with("}")
       or (done > 0 and merged.pieces[done - 1].anchors.is_empty())
+    invariant every i in 0..done {
+      manuscript.bytes.contains(marked_piece(story, merged, merged.pieces[i]))
+    }
 
     marked = marked_piece(story, merged, piece)
     proof markup.joins(manuscript, marked)

@@ -2,19 +2,14 @@
 part proofs/proposals
 
 import ./conflicts { Footprint }
-import ./line_breaks { line_break_bytes }
+import ./effects { Effect, effect_of }
 import ./marks { Mark, are_in }
 import ./span { Span }
 import ./story { Story, standard_spelling }
-import ./wishes { carries_out, changes_something, what_counts, wish }
+import ./wishes { carries_out, changes_something, wish }
 
 // One way to rewrite a passage, and the indexes of the marks that suggest it.
 pub data Proposal { span: Span, replacement: Text, marks: List<Size>, footprint: Footprint }
-
-// How a rewrite leaves the story in its standard spelling: the bytes before `at`, as few new ones
-// as will do, and the bytes from `from` up to `to`. That stops short of the last line breaks if
-// they don't count. Two rewrites are identical exactly when their effects are equal.
-data Effect { at: Size, inserted: List<u8>, from: Size, to: Size }
 
 // A lone CR that's retyped as an LF is a change here, though trimming takes the two to be alike.
 pub fn changes_nothing(story: Story, span: Span, replacement: Str) -> Bool {
@@ -112,7 +107,6 @@ fn join(story: Story, marks: [Mark], take separate: List<Proposal>) -> List<Prop
 
   claim share_no_mark(result), all_differ(result, story, marks)
 
-  body = story.standard.bytes.trim_end_chars(line_break_bytes)
   var joined = List<Proposal>(), index_of = Map<Effect, Size>()
 
   // This has the effect of each one in `joined`.
@@ -139,7 +133,7 @@ fn join(story: Story, marks: [Mark], take separate: List<Proposal>) -> List<Prop
     invariant every effect, at in index_of { at < joined.size and effects[at] == effect }
     invariant every j in 0..joined.size { index_of.get(effects[j]) == j }
 
-    effect = effect_of(story, body, proposal.span, proposal.replacement)
+    effect = effect_of(story, proposal.span, proposal.replacement)
     if index_of.get(effect) is some(at) {
       joined[at].absorb(story, proposal)
     } else {
@@ -165,67 +159,6 @@ fn Proposal.absorb(edit self, story: Story, later: Proposal) {
   @span = widened
   @footprint = @footprint.hull(later.footprint)
   @marks.extend(later.marks)
-}
-
-// The body is the story without its last line breaks.
-fn effect_of(story: Story, body: [u8], span: Span, typed: Str) -> Effect {
-  proved require body == story.standard.bytes.trim_end_chars(line_break_bytes)
-  claim result.turns(story.standard, what_counts(story, story.reading(span, typed)))
-
-  start = story.standard_offset(span.start)
-  end = story.standard_offset(span.end)
-  replacement = standard_spelling(typed)
-  bare = replacement.bytes.trim_end_chars(line_break_bytes)
-
-  // The last line of text ends after the rewrite, inside it or before it.
-  effect = if end < body.size {
-    splice(story.standard, start, replacement, end, body.size)
-  } else if not bare.is_empty() {
-    splice(story.standard, start, bare, body.size, body.size)
-  } else {
-    kept = body.first_items(start).trim_end_chars(line_break_bytes)
-    splice(story.standard, kept.size, bare, body.size, body.size)
-  }
-
-  only_alters_last_breaks = effect
-    == Effect { at: body.size, inserted: [], from: body.size, to: body.size }
-  if not only_alters_last_breaks { return effect }
-  splice(story.standard, start, replacement, end, story.standard.size)
-}
-
-// Returns the effect of putting the replacement between `text[..start]` and `text[end..to]`.
-fn splice(text: [u8], start: Size, replacement: [u8], end: Size, to: Size) -> Effect {
-  require start <= text.size, end <= to <= text.size
-  claim result.to == to and result.spells(text, text[..start] + replacement + text[end..to])
-
-  before = text[start..]
-  after = Spliced { head: replacement, tail: text[end..to] }
-
-  shorter = min(before.size, after.size())
-  var prefix = 0
-  while prefix < shorter and before[prefix] == after.byte(prefix) { prefix += 1 }
-
-  var suffix = min(after.tail.size, after.size() - prefix)
-  while suffix < min(to, after.size() - prefix)
-      and text[to - 1 - suffix] == after.byte(after.size() - 1 - suffix) {
-    suffix += 1
-  }
-
-  Effect {
-    at: start + prefix,
-    inserted: List.filled_by(after.size() - prefix - suffix, i => after.byte(prefix + i)),
-    from: to - suffix,
-    to,
-  }
-}
-
-// Two runs of bytes that are read as one, which saves copying the rest of the story for each mark.
-data Spliced { head: [u8], tail: [u8] }
-
-fn Spliced.size(self) -> Int { @head.size + @tail.size }
-
-fn Spliced.byte(self, at: Int) -> u8 {
-  if at < @head.size { @head[at] } else { @tail[at - @head.size] }
 }
 
 // The rest is what the claims of `collect` mean.

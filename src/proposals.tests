@@ -51,23 +51,3 @@ test "line breaks at the very end count if they're all that changes" {
   expect joined("a\n", (1, 1, "\n"), (2, 2, "\n")) == [(span(1, 2), "\n\n", [0, 1])]
   expect joined("a\n", (1, 2, ""), (2, 2, "\n")).size == 2
 }
-
-test "effects are equal exactly when the rewritten stories are" {
-  text = each("abab", "aaba", "aaaa", "a\na\n", "ab\n\r", "a\n\na", "\n\n\n\n")
-  body = text.trim_end_chars(line_break_bytes)
-  var rewrites = List<(Effect, Text)>()
-  for start in 0..=4 {
-    for end in start..=4 {
-      for replacement in ["", "a", "b", "ab", "ba", "aab", "\n", "\r", "a\n", "\na"] {
-        rewritten = "{text[..start]}{replacement}{text[end..]}"
-        bare = rewritten.trim_end_chars(line_break_bytes)
-        effect = effect_of(Story(text), body, span(start, end), replacement)
-        rewrites.push((effect, if bare == body { rewritten } else { bare }))
-      }
-    }
-  }
-
-  for a in rewrites {
-    for b in rewrites { expect (a.0 == b.0) == (a.1 == b.1) }
-  }
-}

@@ -1,7 +1,7 @@
 // The author's text, as a row of letters. A letter is what a person sees as one character, such as
 // an "e" with its accent, a flag or a CR LF.
 import unicode
-import ./line_breaks { is_line_break }
+import ./line_breaks { is_line_break, line_break_bytes }
 import ./span { Span }
 
 pub const byte_order_mark = "\u{feff}"
@@ -10,9 +10,13 @@ pub type Story {
   pub readonly text: Text,
   // The same letters, each in its standard spelling, for searching and comparing.
   pub readonly standard: Text,
+  // The size of `standard` without its last line breaks, which may be too many to skip each time.
+  body_size: Size,
   // Where each letter starts, and then where the story ends.
   edges: List<Edge>,
 } where edges.size > 0
+  claim @body_size == @standard.bytes.trim_end_chars(line_break_bytes).size
+
   // The letters are in order, and are all of the text.
   claim @edges[0].byte == 0 and @edges[@edges.size - 1].byte == @text.size
   claim @edges[0].standard_byte == 0 and @edges[@edges.size - 1].standard_byte == @standard.size
@@ -93,7 +97,15 @@ pub fn Story.new(text: Str) -> Story {
     edges.push(edge)
   }
 
-  Story { text, standard, edges }
+  body_size = standard.bytes.trim_end_chars(line_break_bytes).size
+  Story { text, standard, body_size, edges }
+}
+
+// Returns `standard` without the line breaks at its very end.
+pub fn Story.body(self) -> [u8] {
+  claim result == @standard.bytes.trim_end_chars(line_break_bytes)
+
+  @standard.bytes[..@body_size]
 }
 
 pub fn Story.letter_count(self) -> Size { @edges.size - 1 }
