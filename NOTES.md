@@ -1,8 +1,5 @@
 # Notes
 
-## Open questions
-There are none.
-
 ## Rules that must always hold
 1. Rejecting all suggestions gives back my story, character for character.
 2. No stretch of the story has more than one highlight or suggestion.
@@ -25,96 +22,84 @@ There are none.
     spell them differently.
 
 ## Other rules
-- The words that the program adds are in English.
-- A letter is a Unicode grapheme. A suggestion that's widened to whole letters still makes just the
-  change that was asked for, and one that would put a loose accent on a letter takes in both.
+These are the ones that neither SPEC.md nor README.md gives.
+
+### Letters and passages
+- A letter is a Unicode grapheme. A suggestion that would put a loose accent on a letter takes in both.
 - A quote matches however its accents and line ends are encoded. It only matches part of a letter if
   it matches whole letters nowhere, and that part has to be encoded as in the story. It's then
   reported as widened. The rest of the letter stays, so "cafe" → "bar" can turn "café" into "baŕ".
+- Offsets don't count a byte-order mark, which the copy keeps.
+- An unknown JSON field is an error, so that nothing is dropped unseen. So are replies that are
+  nested deeper than the JSON reader allows, which is some 250 levels.
+
+### Marked copies
+- A row is a run of tags with nothing between them. A space or a line break ends it, even below the
+  story. An empty comment isn't there, but one that holds only a space is.
+- A comment that follows a reply in its row is a new mark, even if the mark before it has no comment.
+- The last line of text, below which a comment is on the whole story, is the last that isn't blank.
+- A reply answers the latest reply with one arrow fewer even if a shallower one came in between. Only
+  the arrows that begin the comment, with nothing between them, count. There's no limit on their number.
+- Spaces and tabs are dropped around a reply's name and after its colon. There and before its first
+  arrow, a no-break space counts as a space. A comment with a line break before its arrow isn't a reply.
+- All else that a reader wrote is kept as typed, with its own accents and line ends. That includes any
+  arrow after a substitution's first.
+- If a tag cuts through a letter, the rest of that letter is spelled as in the story. Where the
+  story's spelling can't be cut there, as with a one-character "é" or a lone LF, it's spelled as in
+  the copy.
+- The fault that's named in a copy is its first broken tag, or else its first bad reply or comment
+  that looks already merged, or else its first difference. A copy that isn't UTF-8 can't be read.
+- A copy with no tags adds nothing, and that goes for the story itself, if it's named as a copy.
+
+### Line breaks
 - Where a typed line break would fuse with the story's, and the story's spelling would then fuse at the
   suggestion's other end, its line breaks are spelled CR LF (rule 13). Half of a CR LF that a
   suggestion leaves behind counts as typed.
 - A deletion that would bring a CR and an LF of the story together keeps both line breaks (rule 13).
   It's widened to take in the CR, which becomes a CR LF.
-- Offsets don't count a byte-order mark, which the copy keeps.
-- Suggestions that change something are identical if each, accepted alone, leaves the story reading
-  the same, wherever their passages are and whoever made them. Spaces count, but not how accents and
-  line ends are encoded. They're joined into one change, from the first start to the last end.
-- The line breaks at the very end, which don't count in joining, may be LF, CR LF or CR. A last line
-  that holds only a space does count.
-- A mark that makes a fix and also changes something else isn't identical to the fix alone, so the
-  two aren't joined, and both stand unless they conflict.
+- Line breaks aren't respelled after trimming. It keeps a line break instead, if dropping it would put
+  a CR right before an LF (rule 9).
+
+### Trimming
+- A suggestion is widened to whole letters before it's trimmed, and the report lists both.
+- In trimming, it doesn't count how accents and line ends (LF, CR LF or CR) are encoded, so a
+  suggestion that alters only those isn't trimmed. The shared end is taken from what the start leaves.
+- A word is a run of anything but gaps, even a no-break space, and ends where the passage or the
+  replacement does. A space that carries an accent is kept together with it (rule 4).
+- A trimmed suggestion's comment becomes a mark of its own even if it's only a space. That mark is on
+  the whole letters that were selected, without a loose accent that the suggestion had to take in.
+
+### Joining and conflicts
+- Spaces count in joining, even on a last line that holds nothing else. The line breaks at the very
+  end, which don't count, may be LF, CR LF or CR.
 - Suggestions conflict if they share a letter, if one inserts inside another, or if both insert at
-  one point, once they're trimmed. That goes for two by the same reader too, and votes don't settle
-  it. Neighbors that want different things both stand, even if both add text at one spot, as in
-  "casa,;". But all that's between joined suggestions is inside their change, so a different
-  suggestion there conflicts with them.
-- A demoted suggestion stays on its own passage. One that changes nothing is demoted too, but
-  conflicts with no other, and is widened as a comment is.
+  one point. That goes for two by the same reader too, and votes don't settle it. Neighbors that want
+  different things both stand, even if both add text at one spot, as in "casa,;".
+- A demoted suggestion stays on its own passage. One that changes nothing conflicts with no other, and
+  is widened as a comment is.
 - A change is never divided for a comment's sake. A comment that starts or ends inside a change is
   widened to take in all of it, and is attached to it there.
-- Comments are never joined, even if they're identical. One on the whole story goes at its end.
+- Comments are never joined, even if they're identical.
+
+### The copy and the report
+- The words that the program adds are in English.
 - Marks are numbered by where they start and end, then by writer, and then by file name and their
-  order in the file, so the order of the command line doesn't matter.
+  order in the file, so the order of the command line doesn't matter. A comment on the whole story
+  goes at its end.
 - Text that looks like CriticMarkup, such as `{++` or `~>`, is written in parts, so that it's still
   exact. In unmarked text an empty comment separates them. In a comment, a backslash breaks the sign.
 - A highlight or a change may run across paragraphs, and a comment keeps its line breaks.
-- If one marks file is named more than once, by any path or link, the program says that it's named
-  twice, and writes no copy and no report. Separate files with the same contents are both read.
-- An unknown JSON field is an error, so that nothing is dropped unseen. So are replies that are
-  nested deeper than the JSON reader allows, which is some 250 levels.
-- The report also lists joined suggestions. It gives places as line:column, in letters, shows a line
-  break as ¶, and shortens a passage or a replacement of over 60 letters.
+- The report gives places as line:column, in letters, shows a line break as ¶, and shortens a passage
+  or a replacement of over 60 letters.
+- The report heads a trimmed suggestion with the passage that it had, and then gives what's left.
+- A mark's origin counts a copy's marks from the start of its file. Replies aren't counted.
+
+### Files
+- A reader's file is named twice if any two paths or links lead to it. Separate files with the same
+  contents are both read.
 - Each output file is replaced whole or not at all, and the report is saved before the copy.
 - An output that's a symbolic link is refused if its file would be accepted with a mark as either
   kind, whatever their names. A file that the user may not read, or that isn't UTF-8, has no marks.
 - An output is refused if the shell has sent it to an input, or to the file that the other output
   replaces. Both may be printed to one place. `> story` empties the story before the program starts,
   and `2>> story` adds the complaint to it, which the program doesn't prevent.
-
-### Trimming
-- A suggestion loses the words and gaps that its passage and its replacement both begin with, and
-  then, from the rest, those that both end with. How accents and line ends are encoded doesn't count.
-- A gap is one space, tab or line break (LF, CR LF or CR). A word is a run of anything else, even a
-  no-break space, and ends where the passage or the replacement does.
-- What's left is one suggestion, which may be an insertion or a deletion. It's what the copy makes or
-  quotes, and what counts for numbering, joining and conflicts.
-- A trimmed suggestion's comment becomes a mark of its own even if it's only a space. That mark is on
-  the whole letters that were selected, without a loose accent that the suggestion had to take in.
-- A suggestion that changes nothing, or only how line ends are encoded, isn't trimmed. Nor is the one
-  change that joined suggestions make.
-- A suggestion is widened to whole letters before it's trimmed, and the report lists both.
-- Trimming keeps a space that carries an accent together with it (rule 4). It also keeps a line break
-  if dropping it would put a CR right before an LF, and so make one line break of two (rule 9). Line
-  breaks are respelled before trimming, and not after it.
-- The report heads a trimmed suggestion with the passage that it had, and then gives what's left. Its
-  first line always ends with their count.
-
-### Marked copies
-- A reader's file whose name ends in `.md` or `.txt`, in capitals or not, is a marked copy. Its
-  writer is the rest of its name, exactly and without folders, and can't be blank.
-- A row is a run of tags with nothing between them. A space or a line break ends it, even below the
-  story. An empty comment isn't there, but one that holds only a space is.
-- Changes that touch are one suggestion, and highlights that touch are one comment. The comment right
-  after them is theirs. A further one, even after just a reply, is a new mark on the same passage.
-- Any other comment is at its point, or on the whole story if it's below the last line that isn't
-  blank.
-- A reply answers the latest mark in its row, or that mark's latest reply with one arrow fewer, even
-  if a shallower reply came in between. Only the arrows that begin the comment, with nothing between
-  them, count. There's no limit on their number.
-- Spaces (even no-break ones) and tabs are dropped before a reply's first arrow, around its name and
-  after its colon. A comment with a line break before its arrow isn't a reply.
-- All else that a reader wrote is kept as typed, with its own accents and line ends. That includes any
-  arrow after a substitution's first, and any opener inside a comment but `{>>`, which is refused as
-  an unclosed tag.
-- With its suggestions rejected, a copy has to read as the story, apart from how accents and line
-  ends (LF, CR LF or CR) are encoded, a byte-order mark, and line breaks added or lost at the very
-  end. A change or a highlight on or after an added line break is refused as a difference.
-- If a tag cuts through a letter, the rest of that letter is spelled as in the story. Where the
-  story's spelling can't be cut there, as with a one-character "é" or a lone LF, it's spelled as in
-  the copy.
-- Each faulty copy is named once, with the line of one fault: its first broken tag, or else its first
-  bad reply or comment that looks already merged (`#`, digits and a space), or else its first
-  difference. A copy that isn't UTF-8 can't be read, and exits with 2 like any such file.
-- A copy with no tags adds nothing, and that goes for the story itself, if it's named as a copy.
-- The report counts a copy's marks from the start of its file. Replies aren't counted.
