@@ -51,7 +51,7 @@ The report, in tmp/report.txt, uses the same numbers. It begins like this, and
 | widened | It covers more than was marked, so as to take in a whole letter or a whole change. |
 | divided | It's in several pieces, because of another mark or because its text looks like CriticMarkup. |
 | demoted | It was a suggestion, and became a comment because it conflicts with another or changes nothing. |
-| joined | It asks for the same edit as an earlier suggestion, so they share one change. |
+| joined | It asks for the same edit as an earlier suggestion, so the two stand or are demoted together. |
 | trimmed | It was a suggestion that retyped some words unchanged, and those were left out of it. |
 
 To check that the story is intact, reject every suggestion and compare. This prints nothing if the two
@@ -234,11 +234,12 @@ letter, and counting no piece twice.
 **The story and the readers' files aren't overwritten.** It's proved that a file is only saved after
 the system has said that it's neither the story nor one of the readers' files being merged, and that
 the program opens no other file to write. It's also proved that nothing is written until both outputs
-have passed the check for a reader's marks, and that `merge` only succeeds if both writes did. Another
-program could still swap files after the checks. It's only tested that the check for marks refuses
-just the files that could have been merged, and that `-o` and `-r` choose the right files. The tests
-alone also cover links, output that the shell sends to a file, keeping the copy and the report apart,
-replacing a file whole or not at all, and refusing a reader's file that's named twice.
+have passed the check for a reader's marks, and that `merge` only succeeds if the copy and the report
+were both written. Another program could still swap files after the checks. It's only tested that the
+check refuses just the files whose marks could have been merged, and that `-o` and `-r` choose the
+right files. The tests alone also cover links, output that the shell sends to a file, keeping the copy
+and the report apart, replacing a file whole or not at all, and refusing a reader's file that's named
+twice.
 
 **An edit is made once.** It's proved that suggestions that would change the story into the same text
 are joined, wherever they are, and stand or are demoted together. If they stand, they're one change,
